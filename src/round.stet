@@ -1,0 +1,76 @@
+// One poll of all the servers, and the votes that have come back.
+import ./disk { RoundId }
+import ./drift { Ticks }
+import ./estimate { Estimate, Reading }
+import ./interval { Interval }
+
+// A server's answer, which echoes the id in the request. `server` counts from 0.
+pub data Reply { round: RoundId, server: Int, reading: Reading }
+
+// What became of a reply. Only one that's `counted` has any effect.
+pub type Verdict = counted | repeated | stale | unknown_server
+
+pub type Round {
+  pub readonly id: RoundId,
+  pub readonly sent: Ticks,
+  pub readonly deadline: Ticks,
+  pub readonly votes: List<Estimate?>,  // One for each configured server.
+}
+  // A vote that's been cast is never replaced, and no server is added or dropped.
+  claim every method {
+    @votes.size == (old @votes).size
+      and every server, cast in old @votes { cast is none or @votes[server] == cast }
+  }
+
+pub fn Round.new(id: RoundId, servers: Size, sent: Ticks, deadline: Ticks) -> Round {
+  claim result.id == id and result.sent == sent and result.deadline == deadline
+  claim result.votes.size == servers and every cast in result.votes { cast is none }
+
+  Round { id, sent, deadline, votes: List.filled(servers, none) }
+}
+
+pub fn Round.verdict(self, reply: Reply, now: Ticks) -> Verdict {
+  if not (0 <= reply.server < @votes.size) { return :unknown_server }
+  if reply.round != @id or now >= @deadline { return :stale }
+  if @votes[reply.server] is not none { :repeated } else { :counted }
+}
+
+pub fn Round.receive(edit self, reply: Reply, now: Ticks, limit: drift.Limit) -> Verdict {
+  require @sent <= now
+  claim (result is :counted)
+    == (reply.round == @id
+      and now < @deadline
+      and 0 <= reply.server < @votes.size
+      and (old @votes)[reply.server] is none)
+  claim if result is :counted {
+    @votes == (old @votes).with_item_at(
+      reply.server,
+      estimate.of_reading(reply.reading, @sent, now, limit),
+    )
+  } else {
+    self == old self
+  }
+
+  verdict = @verdict(reply, now)
+  if verdict is :counted {
+    @votes[reply.server] = estimate.of_reading(reply.reading, @sent, now, limit)
+  }
+
+  verdict
+}
+
+// The votes arrived at different times, so they're all carried forward to `now` to be compared.
+pub fn Round.votes_at(self, now: Ticks, limit: drift.Limit) -> List<Interval?> {
+  claim result.size == @votes.size
+  claim every server, cast in @votes {
+    if cast is some(known) {
+      result[server] == known.at(now, limit)
+    } else {
+      result[server] is none
+    }
+  }
+
+  @votes.map(cast => cast?.at(now, limit))
+}
+
+pub fn Round.replies(self) -> Int { @votes.count(cast => cast is not none) }
