@@ -1,0 +1,144 @@
+// The rules that a node follows. It knows only its own clock, its disk and the replies that it's
+// given, and never the true time.
+//
+// Whoever runs a node calls `wake` when its clock reaches `alarm`, and `receive` for each reply. A
+// crash drops the Node, and keeps its Disk.
+import ./disk { Disk, RoundId }
+import ./drift { Ticks }
+import ./estimate { Estimate }
+import ./interval { Interval }
+import ./round { Reply, Round, Verdict }
+import ./vote
+
+pub data Config {
+  servers: Size,
+  drift_limit: drift.Limit,
+  poll_every: Ticks,  // From the start of one round to the start of the next.
+  wait: Ticks,        // How long a round stays open.
+} where 0 < wait <= poll_every
+
+// What a node says when it's asked the time.
+pub type Answer = unknown | synced(Interval) | holdover(Interval)
+
+// What a node did when it was woken. After `polled`, send the id to every server.
+pub type Step = idle | polled(RoundId) | agreed(replies: Int) | no_majority(replies: Int)
+
+pub type Node {
+  pub readonly config: Config,
+  pub readonly open_round: Round? = none,
+  pub readonly trusted: Estimate? = none,
+  pub readonly is_synced: Bool = false,  // Whether the last round that closed had a majority.
+  next_poll: Ticks = 0,
+}
+  claim if @open_round is some(current) { current.votes.size == @config.servers }
+  // Until a majority agrees again, a node keeps its trusted interval and its drift limit.
+  claim every method {
+    @config == old @config and (@is_synced or @trusted == old @trusted)
+  }
+
+pub fn Node.boot(config: Config) -> Node {
+  claim result.config == config and result.trusted is none and result.open_round is none
+
+  Node { config }
+}
+
+pub fn Node.time(self, now: Ticks) -> Answer {
+  claim (result is :unknown) == (@trusted is none)
+  claim (result is :synced(_)) == (@trusted is not none and @is_synced)
+  claim if result is :synced(span) | :holdover(span) {
+    @trusted is some(trusted) and span == trusted.at(now, @config.drift_limit)
+  }
+
+  trusted = @trusted else return :unknown
+  span = trusted.at(now, @config.drift_limit)
+  if @is_synced { :synced(span) } else { :holdover(span) }
+}
+
+// The two nodes are one node at two times, with no agreed round between them.
+pub proof fn holdover_never_narrows(before: Node, now: Ticks, after: Node, later: Ticks) {
+  require before.config == after.config, before.trusted == after.trusted
+  require before.trusted is some(trusted) and trusted.as_of <= now <= later
+  claim if before.time(now) is :synced(earlier) | :holdover(earlier)
+      and after.time(later) is :holdover(span) {
+    earlier.width() <= span.width()
+  }
+
+  if before.trusted is some(trusted) {
+    estimate.coasting_never_narrows(trusted, before.config.drift_limit, now, later)
+  }
+}
+
+// Returns the clock reading at which the node next has something to do.
+pub fn Node.alarm(self) -> Ticks { @open_round?.deadline else @next_poll }
+
+pub fn Node.receive(edit self, reply: Reply, now: Ticks) -> Verdict {
+  // A reply counts just when it's the server's first to the open round, and is in time.
+  claim (result is :counted)
+    == (old @open_round is some(current)
+      and reply.round == current.id
+      and now < current.deadline
+      and 0 <= reply.server < @config.servers
+      and current.votes[reply.server] is none)
+
+  // It then becomes that server's vote, and any other reply changes nothing.
+  claim if result is :counted {
+    old @open_round is some(before)
+      and @open_round is some(after)
+      and after.id == before.id
+      and after.votes == before.votes.with_item_at(
+        reply.server,
+        estimate.of_reading(reply.reading, before.sent, now, @config.drift_limit),
+      )
+  } else {
+    self == old self
+  }
+
+  claim @trusted == old @trusted and @is_synced == old @is_synced
+
+  edit current = @open_round else return :stale
+  current.receive(reply, now, @config.drift_limit)
+}
+
+pub fn Node.wake(edit self, now: Ticks, edit storage: Disk) -> Step {
+  claim (result is :idle) == (now < (old self).alarm())
+  claim if result is :idle { self == old self }
+
+  // A round starts with no votes, under an id that this node has never used, in any life.
+  claim if result is :polled(id) {
+    not (old storage).issued.has(id)
+      and storage.issued.has(id)
+      and @open_round is some(opened)
+      and opened.id == id
+      and opened.sent == now
+      and every cast in opened.votes { cast is none }
+  }
+
+  // A round that's due is closed, and the vote alone decides whether there's a new time.
+  claim if old @open_round is some(closed) and now >= closed.deadline {
+    @open_round is none and match vote.decide(closed.votes_at(now, @config.drift_limit)) {
+      some(span) => result is :agreed(_)
+        and @is_synced
+        and @trusted == Estimate { span, as_of: now }
+      none => result is :no_majority(_) and not @is_synced and @trusted == old @trusted
+    }
+  } else {
+    (result is :idle | :polled(_)) and @trusted == old @trusted and @is_synced == old @is_synced
+  }
+
+  if now < @alarm() { return :idle }
+  closed = @open_round.take() else {
+    id = storage.issue_round_id()
+    @open_round = Round.new(id, @config.servers, sent: now, deadline: now + @config.wait)
+    @next_poll = now + @config.poll_every
+    return :polled(id)
+  }
+
+  span = vote.decide(closed.votes_at(now, @config.drift_limit)) else {
+    @is_synced = false
+    return :no_majority(closed.replies())
+  }
+
+  @trusted = Estimate { span, as_of: now }
+  @is_synced = true
+  :agreed(closed.replies())
+}

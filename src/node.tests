@@ -1,0 +1,82 @@
+import ./estimate { Reading }
+
+const config = Config { servers: 3, drift_limit: 100_000, poll_every: 1000, wait: 100 }
+
+fn reply(round: Int, server: Int, time: Int) -> Reply {
+  Reply { round: RoundId(round), server, reading: Reading { time, margin: 10 } }
+}
+
+// Runs the next round, in which the first servers reply at once with these times.
+fn Node.run_round(edit self, edit storage: Disk, times: [Int]) -> Step {
+  now = @alarm()
+  :polled(id) = @wake(now, edit storage) else panic("a round was already open")
+  for server, time in times {
+    expect @receive(reply(Int(id), server, time), now) == :counted
+  }
+
+  @wake(@alarm(), edit storage)
+}
+
+test "the time is unknown until a majority agrees" {
+  var storage = Disk.new(), node = Node.boot(config)
+  expect node.time(0) == :unknown
+  expect node.run_round(edit storage, [5000]) == :no_majority(1)
+  expect node.run_round(edit storage, [5000, 6000, 7000]) == :no_majority(3)
+  expect node.time(1100) == :unknown
+  expect node.run_round(edit storage, [5000, 5000, 7000]) == :agreed(3)
+  expect node.time(2100) == :synced(Interval { earliest: 5075, latest: 5127 })
+}
+
+test "a node polls at once, and then keeps its rhythm" {
+  var storage = Disk.new(), node = Node.boot(config)
+  expect node.wake(0, edit storage) == :polled(RoundId(1))
+  expect node.wake(99, edit storage) == :idle
+  expect node.wake(100, edit storage) == :no_majority(0)
+  expect node.wake(999, edit storage) == :idle
+  expect node.wake(1000, edit storage) == :polled(RoundId(2))
+}
+
+test "holdover widens, ignores a lone precise server, and ends with the next majority" {
+  var storage = Disk.new(), node = Node.boot(config)
+  expect node.run_round(edit storage, [5000, 5000]) == :agreed(2)
+  expect node.run_round(edit storage, []) == :no_majority(0)
+  expect node.time(1100) == :holdover(Interval { earliest: 5964, latest: 6238 })
+  expect node.run_round(edit storage, [7000]) == :no_majority(1)
+  expect node.time(2100) == :holdover(Interval { earliest: 6853, latest: 7349 })
+  expect node.run_round(edit storage, [8000, 8000]) == :agreed(2)
+  expect node.time(3100) == :synced(Interval { earliest: 8075, latest: 8127 })
+}
+
+test "a majority overrules the interval that the node held" {
+  var storage = Disk.new(), node = Node.boot(config)
+  _ = node.run_round(edit storage, [5000, 5000])
+  _ = node.run_round(edit storage, [1000, 1000])
+  expect node.time(1100) == :synced(Interval { earliest: 1075, latest: 1127 })
+}
+
+test "one server can't make a majority by repeating itself" {
+  var storage = Disk.new(), node = Node.boot(config)
+  _ = node.wake(0, edit storage)
+  expect node.receive(reply(1, 0, 5000), 1) == :counted
+  expect node.receive(reply(1, 0, 5000), 2) == :repeated
+  expect node.receive(reply(1, 0, 5001), 3) == :repeated
+  expect node.wake(100, edit storage) == :no_majority(1)
+  expect node.receive(reply(1, 1, 5000), 101) == :stale
+}
+
+test "a restarted node has no time, and takes no reply to its last life's poll" {
+  var storage = Disk.new(), node = Node.boot(config)
+  _ = node.run_round(edit storage, [5000, 5000])
+  expect node.wake(1000, edit storage) == :polled(RoundId(2))
+
+  node = Node.boot(config)
+  expect node.time(0) == :unknown
+  expect node.receive(reply(2, 0, 6000), 0) == :stale
+  expect node.wake(0, edit storage) == :polled(RoundId(3))
+  for round in 1..=2 {
+    for server in 0..3 { expect node.receive(reply(round, server, 6000), 1) == :stale }
+  }
+
+  expect node.wake(100, edit storage) == :no_majority(0)
+  expect node.time(100) == :unknown
+}
