@@ -1,0 +1,144 @@
+// Runs nodes against simulated servers. True time starts at 0, and jumps from one job to the next.
+import random
+import /src/disk { Disk, RoundId }
+import /src/drift
+import /src/estimate { Margin, Reading }
+import /src/node { Config, Node }
+import /src/round { Reply }
+import ./agenda { Agenda }
+import ./events { Event, Happening, Status }
+import ./network { Conditions, Network, Traffic }
+import ./oscillator { Oscillator }
+
+pub data Plan {
+  seed: Int,
+  duration: Int,
+  nodes: Size,
+  config: Config,
+  drift: drift.Limit,  // Each clock's real error is drawn from within this, either way.
+  margin: Margin,      // The widest that a server claims.
+  conditions: Conditions,
+}
+
+// `running` is the node's memory, and is none while it's down.
+type Machine { clock: Oscillator, storage: Disk, running: Node? = none }
+
+type Job =
+  | boot(node: Int)
+  | wake(node: Int)
+  | deliver_request(node: Int, server: Int, RoundId)
+  | deliver_reply(node: Int, Reply)
+
+type Cluster {
+  plan: Plan,
+  machines: List<Machine>,
+  network: Network,
+  server_rng: random.Rng,
+  jobs: Agenda<Job>,
+  now: Int = 0,
+}
+
+// Each source of chance has its own stream, so that changing the network keeps the same clocks.
+type Stream = clocks | network | servers
+
+fn Stream.rng(self, seed: Int) -> random.Rng { random.stream(seed, Int(self)) }
+
+// Passes each event to `report` as it happens, so a long run takes no more memory than a short one.
+pub fn run<E>(plan: Plan, report: fn(Event) fails E) -> Traffic {
+  var cluster = Cluster.new(plan)
+  while cluster.jobs.next_before(plan.duration) is some(entry) {
+    cluster.now = entry.time
+    if cluster.perform(entry.item) is some(event) { report(event) }
+  }
+
+  cluster.now = plan.duration
+  for index in 0..plan.nodes { report(cluster.event(index, :ended, cluster.status(index))) }
+  cluster.network.traffic
+}
+
+fn Cluster.new(plan: Plan) -> Cluster {
+  var clock_rng = Stream.clocks.rng(plan.seed), machines = List<Machine>(), jobs = Agenda.new<Job>()
+  for index in 0..plan.nodes {
+    clock = Oscillator { booted_at: 0, error: clock_rng.between(-plan.drift, plan.drift) }
+    machines.push(Machine { clock, storage: Disk.new() })
+    jobs.add(0, :boot(index))
+  }
+
+  Cluster {
+    plan,
+    machines,
+    network: Network.new(plan.conditions, Stream.network.rng(plan.seed)),
+    server_rng: Stream.servers.rng(plan.seed),
+    jobs,
+  }
+}
+
+fn Cluster.perform(edit self, job: Job) -> Event? {
+  match job {
+    :boot(index) => @boot(index)
+    :wake(index) => @wake(index)
+    :deliver_reply(index, reply) => @deliver_reply(index, reply)
+    :deliver_request(index, server, id) => {
+      @serve(index, server, id)
+      none
+    }
+  }
+}
+
+fn Cluster.boot(edit self, index: Int) -> Event? {
+  edit machine = @machines[index]
+  machine.clock.booted_at = @now
+  machine.running = Node.boot(@plan.config)
+  @set_alarm(index)
+  @event(index, :booted(@machines[index].clock.error), before: :down)
+}
+
+fn Cluster.wake(edit self, index: Int) -> Event? {
+  before = @status(index)
+  edit machine = @machines[index]
+  edit running = machine.running else return none
+  step = running.wake(machine.clock.read(@now), edit machine.storage)
+  if step is :polled(id) {
+    for server in 0..@plan.config.servers { @send(:deliver_request(index, server, id)) }
+  }
+
+  @set_alarm(index)
+  @event(index, :woke(step), before)
+}
+
+fn Cluster.set_alarm(edit self, index: Int) {
+  machine = @machines[index]
+  running = machine.running else panic("only a running node has an alarm")
+
+  // The alarm may be due already, if a round closed just as the next should start.
+  @jobs.add(max(machine.clock.reaches(running.alarm()), @now), :wake(index))
+}
+
+// A server keeps no state, so it answers a repeated request again, with a new reading.
+fn Cluster.serve(edit self, index: Int, server: Int, id: RoundId) {
+  margin = @server_rng.between(@plan.margin / 2, @plan.margin)
+  reading = Reading { time: @now + @server_rng.between(-margin, margin), margin }
+  @send(:deliver_reply(index, Reply { round: id, server, reading }))
+}
+
+fn Cluster.deliver_reply(edit self, index: Int, reply: Reply) -> Event? {
+  before = @status(index)
+  edit machine = @machines[index]
+  edit running = machine.running else return none
+  verdict = running.receive(reply, machine.clock.read(@now))
+  @event(index, :received(reply, verdict), before)
+}
+
+fn Cluster.send(edit self, delivery: Job) {
+  for delay in @network.send() { @jobs.add(@now + delay, delivery) }
+}
+
+fn Cluster.status(self, index: Int) -> Status {
+  machine = @machines[index]
+  running = machine.running else return :down
+  :up(running.time(machine.clock.read(@now)))
+}
+
+fn Cluster.event(self, index: Int, what: Happening, before: Status) -> Event {
+  Event { time: @now, node: index, what, before, after: @status(index) }
+}

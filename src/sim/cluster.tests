@@ -1,0 +1,148 @@
+import /src/round { Verdict }
+
+const second = 1_000_000
+
+const calm = Plan {
+  seed: 1,
+  duration: 60 * second,
+  nodes: 2,
+  config: Config { servers: 3, drift_limit: 200, poll_every: 10 * second, wait: second },
+  drift: 0,
+  margin: 5000,
+  conditions: Conditions { loss: 0.0, repeat: 0.0, late: 0.0, delay: 40_000, late_delay: 0 },
+}
+
+fn events_of(plan: Plan) -> List<Event> {
+  var seen = List<Event>()
+  _ = run(plan, event => seen.push(event))
+  seen
+}
+
+fn count_replies(seen: [Event], verdict: Verdict) -> Int {
+  seen.count(event => event.what is :received(_, given) and given == verdict)
+}
+
+// What an observer knows of one node, from its events alone.
+type Watch {
+  polls: Set<Int> = Set(),
+  current: RoundId? = none,
+  voters: Set<Int> = Set(),
+  last: Status = :down,
+}
+
+// Checks rules 1 to 5 of NOTES.md, which have to hold however bad the servers and clocks are.
+fn check_rules(plan: Plan, seen: [Event]) {
+  var watches = List.filled(plan.nodes, Watch {})
+  expect seen.map(event => event.time).is_sorted()
+  for event in seen {
+    edit watch = watches[event.node]
+    check_coasting(watch.last, event.before)
+    match event.what {
+      :booted(_) => expect event.before == :down and event.after == :up(:unknown)
+      :woke(:polled(id)) => {
+        expect not watch.polls.has(Int(id)) and event.after == event.before
+        watch.polls.add(Int(id))
+        watch.current = id
+        watch.voters = Set()
+      }
+      :received(reply, verdict) => {
+        expect event.after == event.before
+        if verdict is :counted {
+          expect watch.current == reply.round and not watch.voters.has(reply.server)
+          watch.voters.add(reply.server)
+        }
+      }
+      :woke(:agreed(replies)) => {
+        expect replies == watch.voters.size and 2 * replies > plan.config.servers
+        expect event.after is :up(:synced(_))
+        watch.current = none
+      }
+      :woke(:no_majority(replies)) => {
+        expect replies == watch.voters.size and event.after.span() == event.before.span()
+        expect event.after is :up(:holdover(_)) | :up(:unknown)
+        watch.current = none
+      }
+      :woke(:idle) => panic("a node was woken for nothing")
+      :ended => expect event.after == event.before
+    }
+
+    watch.last = event.after
+  }
+}
+
+// Between its events, a node neither gains nor loses an interval, and never narrows one.
+fn check_coasting(earlier: Status, later: Status) {
+  match (earlier, later) {
+    (:up(:synced(a)), :up(:synced(b))) | (:up(:holdover(a)), :up(:holdover(b))) =>
+      expect b.latest - b.earliest >= a.latest - a.earliest
+    else => expect earlier == later
+  }
+}
+
+fn is_ever_wrong(seen: [Event]) -> Bool {
+  seen.any(event => [event.before, event.after].any(status => {
+    status.span() is some(span) and (span.latest < event.time or span.earliest > event.time)
+  }))
+}
+
+test "on a calm network, every round of every node agrees" {
+  seen = events_of(calm)
+  check_rules(calm, seen)
+  expect seen.count(event => event.what == :woke(:agreed(3))) == 12
+  expect count_replies(seen, :counted) == 36 and not is_ever_wrong(seen)
+}
+
+test "a network that loses everything leaves the time unknown" {
+  seen = events_of(Plan { ..calm, conditions: Conditions { ..calm.conditions, loss: 100.0 } })
+  expect seen.all(event => event.after == :up(:unknown))
+}
+
+test "when every message is repeated, three replies in four get no vote" {
+  seen = events_of(Plan { ..calm, conditions: Conditions { ..calm.conditions, repeat: 100.0 } })
+  expect count_replies(seen, :counted) == 36 and count_replies(seen, :repeated) == 108
+}
+
+test "a seed always gives the same run" {
+  expect events_of(calm) == events_of(calm)
+  expect events_of(calm) != events_of(Plan { ..calm, seed: 2 })
+}
+
+test "a clock that breaks the drift limit is caught out" {
+  expect is_ever_wrong(events_of(Plan { ..calm, drift: 100_000 }))
+}
+
+// Draws a harsh plan with clocks in the limit. Some take only microseconds, where rounding and ties
+// matter most.
+fn harsh_plan(edit rng: random.Rng) -> Plan {
+  unit = [1, 7, 1000, second][rng.below(4)]
+  drift_limit = [0, 1, 200, 100_000, 500_000][rng.below(5)]
+  wait = rng.between(1, 10) * unit
+  Plan {
+    seed: rng.below(1_000_000),
+    duration: 300 * unit,
+    nodes: rng.between(1, 3),
+    config: Config {
+      servers: rng.between(1, 6),
+      drift_limit,
+      poll_every: wait + rng.below(5) * unit,
+      wait,
+    },
+    drift: drift_limit,
+    margin: rng.below(3) * unit,
+    conditions: Conditions {
+      loss: F64(rng.below(4) * 10),
+      repeat: F64(rng.below(3) * 30),
+      late: F64(rng.below(3) * 15),
+      delay: rng.below(4) * unit,
+      late_delay: 40 * unit,
+    },
+  }
+}
+
+test "the rules hold, and no node is wrong, on any network" (seed: Int) {
+  var rng = random.new(seed)
+  plan = harsh_plan(edit rng)
+  seen = events_of(plan)
+  check_rules(plan, seen)
+  expect not is_ever_wrong(seen)
+}

@@ -1,0 +1,29 @@
+// What a run reports. These carry the true time, which the nodes never see.
+import /src/interval { Interval }
+import /src/node { Answer, Step }
+import /src/round { Reply, Verdict }
+import ./oscillator { RateError }
+
+pub type Status = down | up(Answer)
+
+pub type Happening =
+  | booted(RateError)
+  | woke(Step)
+  | received(Reply, Verdict)
+  | ended  // The run is over. Each node gets one.
+
+// A node's status only changes kind at one of its events. In between, its interval just moves on
+// and widens. `node` counts from 0.
+pub data Event { time: Int, node: Int, what: Happening, before: Status, after: Status }
+
+// Returns the interval that the node claims, if any.
+pub fn Status.span(self) -> Interval? {
+  match self {
+    :up(:synced(span)) | :up(:holdover(span)) => span
+    :up(:unknown) | :down => none
+  }
+}
+
+pub fn Status.is_wrong_at(self, true_time: Int) -> Bool {
+  @span() is some(span) and not span.has(true_time)
+}
