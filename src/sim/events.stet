@@ -27,3 +27,6 @@ pub fn Status.span(self) -> Interval? {
 pub fn Status.is_wrong_at(self, true_time: Int) -> Bool {
   @span() is some(span) and not span.has(true_time)
 }
+
+// Says whether the node's interval missed the true time, just before this event or just after.
+pub fn Event.is_wrong(self) -> Bool { @before.is_wrong_at(@time) or @after.is_wrong_at(@time) }

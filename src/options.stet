@@ -1,0 +1,64 @@
+// The command line, and the plan that it describes.
+import cli
+import ./drift
+import ./node { Config }
+import ./sim/cluster { Plan }
+import ./sim/network { Conditions, Percent }
+
+// A century keeps every sum of times well inside an Int.
+type Length = Duration where 0s <= it <= 876_000h, "has to be from 0s to 100 years"
+type Period = Duration where 0s < it <= 876_000h, "has to be above 0s, and at most 100 years"
+
+// A round can put nodes * servers messages in flight at once, and those have to fit in memory.
+type Count = Int where 1 <= it <= 1000
+
+// Simulates nodes that find the time by a majority vote of unreliable servers.
+pub data Options {
+  nodes: Count = 3,                // how many nodes keep time
+  servers: Count = 5,              // how many servers each node polls
+  duration: Period = 10m,          // how much time to simulate
+  seed: Int = 1,                   // the same seed and options give the same run
+  poll: Period = 16s,              // how often a node starts a round
+  wait: Period = 1s,               // how long a round stays open
+  drift_limit: drift.Limit = 200,  // the drift that nodes allow for, in parts per million
+  drift: drift.Limit = 100,        // the most that a clock really drifts
+  margin: Length = 5ms,            // the widest error margin that a server claims
+  delay: Length = 40ms,            // the longest that a message usually takes
+  loss: Percent = 10.0,            // the share of messages that are lost
+  repeat: Percent = 5.0,           // the share that arrive twice
+  late: Percent = 2.0,             // the share that are held up
+  late_delay: Length = 30s,        // the longest that those take
+  verbose: Bool,                   // log every poll, reply and round
+} where wait <= poll, "--wait can't be longer than --poll"
+
+pub Options is cli.Cli {
+  drift_limit as "--drift-limit PPM",
+  drift as "--drift PPM",
+  loss as "--loss PERCENT",
+  repeat as "--repeat PERCENT",
+  late as "--late PERCENT",
+  verbose as "-v --verbose"
+}
+
+pub fn Options.plan(self) -> Plan {
+  Plan {
+    seed: @seed,
+    duration: @duration.micros(),
+    nodes: @nodes,
+    config: Config {
+      servers: @servers,
+      drift_limit: @drift_limit,
+      poll_every: @poll.micros(),
+      wait: @wait.micros(),
+    },
+    drift: @drift,
+    margin: @margin.micros(),
+    conditions: Conditions {
+      loss: @loss,
+      repeat: @repeat,
+      late: @late,
+      delay: @delay.micros(),
+      late_delay: @late_delay.micros(),
+    },
+  }
+}

@@ -1,0 +1,49 @@
+// Tells a run's story, with a line for an event.
+import /src/sim/events { Event, Happening, Status }
+import ./units
+
+// Says whether an event belongs in the short log, which leaves out a synced node's routine.
+pub fn is_notable(event: Event) -> Bool {
+  match event.what {
+    :woke(:agreed(_)) => event.before is not :up(:synced(_)) or event.is_wrong()
+    :woke(:no_majority(_)) | :booted(_) | :ended => true
+    :woke(:polled(_)) | :woke(:idle) | :received(_, _) => false
+  }
+}
+
+pub fn line(event: Event, servers: Int) -> Text {
+  warning = if event.after.is_wrong_at(event.time) {
+    "  WRONG"
+  } else if event.before.is_wrong_at(event.time) {
+    "  WRONG until now"
+  } else {
+    ""
+  }
+
+  time = units.time_text(event.time)
+  status = status_text(event.after).pad_end(31)
+  "{time}  node {event.node + 1}  {status}  {happening_text(event.what, servers)}{warning}"
+}
+
+fn status_text(status: Status) -> Text {
+  match status {
+    :down => "down"
+    :up(:unknown) => "unknown"
+    :up(:synced(span)) => "synced   {units.span_text(span)}"
+    :up(:holdover(span)) => "holdover {units.span_text(span)}"
+  }
+}
+
+fn happening_text(what: Happening, servers: Int) -> Text {
+  match what {
+    :booted(error) =>
+      "booted, with a clock {error.abs()} ppm {if error < 0 { "slow" } else { "fast" }}"
+    :woke(:idle) => "had nothing to do"
+    :woke(:polled(id)) => "began round {Int(id)}"
+    :woke(:agreed(replies)) => "majority: {replies} of {servers} replied"
+    :woke(:no_majority(replies)) => "no majority: {replies} of {servers} replied"
+    :received(reply, verdict) =>
+      "server {reply.server + 1}'s reply to round {Int(reply.round)}: {verdict.name}"
+    :ended => "end of the run"
+  }
+}
