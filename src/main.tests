@@ -43,6 +43,9 @@ test "an option that's out of range is refused" with scenarios {
       ("--wait 17s", "--wait"),
       ("--delay -1ms", "--delay"),
       ("--duration 876001h", "--duration"),
+      ("--crash 4", "--crash"),
+      ("--crash 1@2m", "--crash"),
+      ("--crash-every 0s", "--crash-every"),
       ("--drift-limit 500001", "--drift-limit"),
     ] {
       result = run_command(arguments)

@@ -3,33 +3,37 @@ import cli
 import ./drift
 import ./node { Config }
 import ./sim/cluster { Plan }
+import ./sim/faults { Faults, Length, RandomCrashes, Window }
 import ./sim/network { Conditions, Percent }
 
-// A century keeps every sum of times well inside an Int.
-type Length = Duration where 0s <= it <= 876_000h, "has to be from 0s to 100 years"
-type Period = Duration where 0s < it <= 876_000h, "has to be above 0s, and at most 100 years"
+type Period = Duration where 0s < it <= faults.longest, "has to be above 0s, and at most 100 years"
 
 // A round can put nodes * servers messages in flight at once, and those have to fit in memory.
 type Count = Int where 1 <= it <= 1000
 
 // Simulates nodes that find the time by a majority vote of unreliable servers.
 pub data Options {
-  nodes: Count = 3,                // how many nodes keep time
-  servers: Count = 5,              // how many servers each node polls
-  duration: Period = 10m,          // how much time to simulate
-  seed: Int = 1,                   // the same seed and options give the same run
-  poll: Period = 16s,              // how often a node starts a round
-  wait: Period = 1s,               // how long a round stays open
+  nodes: Count = 3,  // how many nodes keep time
+  servers: Count = 5,  // how many servers each node polls
+  duration: Period = 10m,  // how much time to simulate
+  seed: Int = 1,  // the same seed and options give the same run
+  poll: Period = 16s,  // how often a node starts a round
+  wait: Period = 1s,  // how long a round stays open
   drift_limit: drift.Limit = 200,  // the drift that nodes allow for, in parts per million
-  drift: drift.Limit = 100,        // the most that a clock really drifts
-  margin: Length = 5ms,            // the widest error margin that a server claims
-  delay: Length = 40ms,            // the longest that a message usually takes
-  loss: Percent = 10.0,            // the share of messages that are lost
-  repeat: Percent = 5.0,           // the share that arrive twice
-  late: Percent = 2.0,             // the share that are held up
-  late_delay: Length = 30s,        // the longest that those take
-  verbose: Bool,                   // log every poll, reply and round
-} where wait <= poll, "--wait can't be longer than --poll"
+  drift: drift.Limit = 100,  // the most that a clock really drifts
+  margin: Length = 5ms,  // the widest error margin that a server claims
+  delay: Length = 40ms,  // the longest that a message usually takes
+  loss: Percent = 10.0,  // the share of messages that are lost
+  repeat: Percent = 5.0,  // the share that arrive twice
+  late: Percent = 2.0,  // the share that are held up
+  late_delay: Length = 30s,  // the longest that those take
+  crash: List<Window>,  // keep these nodes down, and then restart them, as in 2@3m..3m10s
+  crash_every: Period?,  // crash each node at random, after this long up on average
+  downtime: Length = 10s,  // the longest that a random crash lasts
+  verbose: Bool,  // log every poll, reply and round
+}
+  where wait <= poll, "--wait can't be longer than --poll",
+    crash.all(window => window.last <= nodes), "--crash names a node that isn't there"
 
 pub Options is cli.Cli {
   drift_limit as "--drift-limit PPM",
@@ -37,6 +41,7 @@ pub Options is cli.Cli {
   loss as "--loss PERCENT",
   repeat as "--repeat PERCENT",
   late as "--late PERCENT",
+  crash as "--crash WINDOW",
   verbose as "-v --verbose"
 }
 
@@ -59,6 +64,13 @@ pub fn Options.plan(self) -> Plan {
       late: @late,
       delay: @delay.micros(),
       late_delay: @late_delay.micros(),
+    },
+    faults: Faults {
+      crashes: @crash,
+      random_crashes: @crash_every.map(mean => RandomCrashes {
+        mean_uptime: mean.micros(),
+        longest_downtime: @downtime.micros(),
+      }),
     },
   }
 }

@@ -6,7 +6,7 @@ import ./units
 pub fn is_notable(event: Event) -> Bool {
   match event.what {
     :woke(:agreed(_)) => event.before is not :up(:synced(_)) or event.is_wrong()
-    :woke(:no_majority(_)) | :booted(_) | :ended => true
+    :woke(:no_majority(_)) | :booted(_) | :crashed | :ended => true
     :woke(:polled(_)) | :woke(:idle) | :received(_, _) => false
   }
 }
@@ -38,6 +38,7 @@ fn happening_text(what: Happening, servers: Int) -> Text {
   match what {
     :booted(error) =>
       "booted, with a clock {error.abs()} ppm {if error < 0 { "slow" } else { "fast" }}"
+    :crashed => "crashed"
     :woke(:idle) => "had nothing to do"
     :woke(:polled(id)) => "began round {Int(id)}"
     :woke(:agreed(replies)) => "majority: {replies} of {servers} replied"

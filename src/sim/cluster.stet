@@ -7,6 +7,7 @@ import /src/node { Config, Node }
 import /src/round { Reply }
 import ./agenda { Agenda }
 import ./events { Event, Happening, Status }
+import ./faults { Faults }
 import ./network { Conditions, Network, Traffic }
 import ./oscillator { Oscillator }
 
@@ -18,13 +19,20 @@ pub data Plan {
   drift: drift.Limit,  // Each clock's real error is drawn from within this, either way.
   margin: Margin,      // The widest that a server claims.
   conditions: Conditions,
+  faults: Faults = Faults {},
 }
 
-// `running` is the node's memory, and is none while it's down.
-type Machine { clock: Oscillator, storage: Disk, running: Node? = none }
+type Machine {
+  clock: Oscillator,
+  storage: Disk,
+  running: Node? = none,   // The node's memory, which is none while it's down.
+  boots_awaited: Int = 1,  // Crashes may overlap, and the node stays down until the last one ends.
+}
 
 type Job =
   | boot(node: Int)
+  | crash(node: Int)
+  | crash_at_random(node: Int)
   | wake(node: Int)
   | deliver_request(node: Int, server: Int, RoundId)
   | deliver_reply(node: Int, Reply)
@@ -34,18 +42,20 @@ type Cluster {
   machines: List<Machine>,
   network: Network,
   server_rng: random.Rng,
+  crash_rng: random.Rng,
   jobs: Agenda<Job>,
   now: Int = 0,
 }
 
 // Each source of chance has its own stream, so that changing the network keeps the same clocks.
-type Stream = clocks | network | servers
+type Stream = clocks | network | servers | crashes
 
 fn Stream.rng(self, seed: Int) -> random.Rng { random.stream(seed, Int(self)) }
 
 // Passes each event to `report` as it happens, so a long run takes no more memory than a short one.
 pub fn run<E>(plan: Plan, report: fn(Event) fails E) -> Traffic {
   var cluster = Cluster.new(plan)
+  cluster.schedule_crashes()
   while cluster.jobs.next_before(plan.duration) is some(entry) {
     cluster.now = entry.time
     if cluster.perform(entry.item) is some(event) { report(event) }
@@ -69,13 +79,33 @@ fn Cluster.new(plan: Plan) -> Cluster {
     machines,
     network: Network.new(plan.conditions, Stream.network.rng(plan.seed)),
     server_rng: Stream.servers.rng(plan.seed),
+    crash_rng: Stream.crashes.rng(plan.seed),
     jobs,
   }
+}
+
+fn Cluster.schedule_crashes(edit self) {
+  for window in @plan.faults.crashes {
+    for index in window.first - 1..window.last {
+      @jobs.add(window.start.micros(), :crash(index))
+      if window.end is some(end) { @jobs.add(end.micros(), :boot(index)) }
+    }
+  }
+
+  for index in 0..@plan.nodes { @schedule_random_crash(index, up_since: 0) }
+}
+
+fn Cluster.schedule_random_crash(edit self, index: Int, up_since: Int) {
+  crashes = @plan.faults.random_crashes else return
+  uptime = @crash_rng.between(1, 2 * crashes.mean_uptime - 1)
+  @jobs.add(up_since + uptime, :crash_at_random(index))
 }
 
 fn Cluster.perform(edit self, job: Job) -> Event? {
   match job {
     :boot(index) => @boot(index)
+    :crash(index) => @crash(index)
+    :crash_at_random(index) => @crash_at_random(index)
     :wake(index) => @wake(index)
     :deliver_reply(index, reply) => @deliver_reply(index, reply)
     :deliver_request(index, server, id) => {
@@ -87,10 +117,28 @@ fn Cluster.perform(edit self, job: Job) -> Event? {
 
 fn Cluster.boot(edit self, index: Int) -> Event? {
   edit machine = @machines[index]
+  machine.boots_awaited -= 1
+  if machine.boots_awaited > 0 { return none }
   machine.clock.booted_at = @now
   machine.running = Node.boot(@plan.config)
   @set_alarm(index)
   @event(index, :booted(@machines[index].clock.error), before: :down)
+}
+
+// Messages that are on their way stay in the network, and may reach the node's next life.
+fn Cluster.crash(edit self, index: Int) -> Event? {
+  before = @status(index)
+  @machines[index].boots_awaited += 1
+  @machines[index].running = none
+  if before is :down { none } else { @event(index, :crashed, before) }
+}
+
+fn Cluster.crash_at_random(edit self, index: Int) -> Event? {
+  crashes = @plan.faults.random_crashes else panic("random crashes weren't asked for")
+  back_at = @now + @crash_rng.between(0, crashes.longest_downtime)
+  @jobs.add(back_at, :boot(index))
+  @schedule_random_crash(index, up_since: back_at)
+  @crash(index)
 }
 
 fn Cluster.wake(edit self, index: Int) -> Event? {
@@ -98,6 +146,7 @@ fn Cluster.wake(edit self, index: Int) -> Event? {
   edit machine = @machines[index]
   edit running = machine.running else return none
   step = running.wake(machine.clock.read(@now), edit machine.storage)
+  if step is :idle { return none }  // This alarm was set before a crash.
   if step is :polled(id) {
     for server in 0..@plan.config.servers { @send(:deliver_request(index, server, id)) }
   }

@@ -1,4 +1,5 @@
 import /src/round { Verdict }
+import ./faults { RandomCrashes, Window }
 
 const second = 1_000_000
 
@@ -39,6 +40,10 @@ fn check_rules(plan: Plan, seen: [Event]) {
     check_coasting(watch.last, event.before)
     match event.what {
       :booted(_) => expect event.before == :down and event.after == :up(:unknown)
+      :crashed => {
+        expect event.before != :down and event.after == :down
+        watch.current = none
+      }
       :woke(:polled(id)) => {
         expect not watch.polls.has(Int(id)) and event.after == event.before
         watch.polls.add(Int(id))
@@ -111,6 +116,43 @@ test "a clock that breaks the drift limit is caught out" {
   expect is_ever_wrong(events_of(Plan { ..calm, drift: 100_000 }))
 }
 
+fn window(text: Str) -> Window { Window.read(text) else panic("a test's window is malformed") }
+
+// Returns the seconds at which this happened to the first node.
+fn times_of(seen: [Event], matches: fn(Happening) -> Bool) -> List<Int> {
+  seen.filter(event => event.node == 0 and matches(event.what)).map(event => event.time / second)
+}
+
+test "replies to a poll from before a restart get no vote" {
+  // The node restarts at once, with its first round's requests still on their way.
+  plan = Plan {
+    ..calm,
+    duration: 2 * second,
+    nodes: 1,
+    faults: Faults { crashes: [window("1@1us..1us")] },
+  }
+
+  seen = events_of(plan)
+  check_rules(plan, seen)
+  expect count_replies(seen, :stale) == 3 and count_replies(seen, :counted) == 3
+}
+
+test "a node stays down until the last of its crashes ends, and then starts a new rhythm" {
+  plan = Plan { ..calm, faults: Faults { crashes: [window("1@20s..33s"), window("1@15s..25s")] } }
+  seen = events_of(plan)
+  check_rules(plan, seen)
+  expect times_of(seen, what => what is :crashed) == [15]
+  expect times_of(seen, what => what is :booted(_)) == [0, 33]
+  expect times_of(seen, what => what is :woke(:polled(_))) == [0, 10, 33, 43, 53]
+  expect seen.all(event => event.node == 0 or event.after != :down)
+}
+
+test "random crashes come at about the rate that was asked for" {
+  random_crashes = RandomCrashes { mean_uptime: second / 2, longest_downtime: 0 }
+  seen = events_of(Plan { ..calm, faults: Faults { random_crashes } })
+  expect 100 < times_of(seen, what => what is :crashed).size < 140
+}
+
 // Draws a harsh plan with clocks in the limit. Some take only microseconds, where rounding and ties
 // matter most.
 fn harsh_plan(edit rng: random.Rng) -> Plan {
@@ -136,10 +178,16 @@ fn harsh_plan(edit rng: random.Rng) -> Plan {
       delay: rng.below(4) * unit,
       late_delay: 40 * unit,
     },
+    faults: Faults {
+      random_crashes: RandomCrashes {
+        mean_uptime: [5, 30, 300][rng.below(3)] * unit,
+        longest_downtime: rng.below(4) * unit,
+      },
+    },
   }
 }
 
-test "the rules hold, and no node is wrong, on any network" (seed: Int) {
+test "the rules hold, and no node is wrong, through any losses and crashes" (seed: Int) {
   var rng = random.new(seed)
   plan = harsh_plan(edit rng)
   seen = events_of(plan)

@@ -8,6 +8,7 @@ pub type Status = down | up(Answer)
 
 pub type Happening =
   | booted(RateError)
+  | crashed
   | woke(Step)
   | received(Reply, Verdict)
   | ended  // The run is over. Each node gets one.

@@ -1,0 +1,42 @@
+// The faults that a user can script, and how they're written on the command line.
+import time
+
+// A century keeps every sum of times well inside an Int.
+pub const longest = 876_000h
+
+pub type Length = Duration where 0s <= it <= longest, "has to be from 0s to 100 years"
+
+// Some nodes or servers, for a stretch of the run, as in `1-3@2m..5m`. They're numbered from 1, as
+// the user sees them. The stretch includes its start and not its end.
+pub data Window { first: Int, last: Int, start: Length = 0s, end: Length? = none }
+  where 1 <= first <= last, start <= (end else start)
+
+Window is Shown {
+  fn text(self) -> Text {
+    end = if @end is some(at) { time.format_duration(at) } else { "" }
+    "{@first}-{@last}@{time.format_duration(@start)}..{end}"
+  }
+}
+
+pub Window is FromText {
+  misfit = "has to be WHO or WHO@START..END, such as 2, 1-3@2m..5m or 4@90s.."
+
+  fn read(text: Str) -> Window? {
+    (who, stretch) = text.cut('@')
+    (low, high) = who.cut('-')
+    first = try low.to_int()
+    last = try (high else low).to_int()
+    (start_text, some(end_text)) = (stretch else "..").cut_text("..") else return none
+    start = if start_text.is_empty() { 0s } else { try read_length(start_text) }
+    end: Length? = if end_text.is_empty() { none } else { try read_length(end_text) }
+    if not (1 <= first <= last) or start > (end else start) { return none }
+    Window { first, last, start, end }
+  }
+}
+
+fn read_length(text: Str) -> Length? { Length.of(try time.parse_duration(text)) }
+
+// Each node is up for `mean_uptime` on average, and then down for as long as `longest_downtime`.
+pub data RandomCrashes { mean_uptime: Int, longest_downtime: Int } where mean_uptime > 0
+
+pub data Faults { crashes: List<Window> = [], random_crashes: RandomCrashes? = none }
