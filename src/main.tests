@@ -46,6 +46,10 @@ test "an option that's out of range is refused" with scenarios {
       ("--crash 4", "--crash"),
       ("--crash 1@2m", "--crash"),
       ("--crash-every 0s", "--crash-every"),
+      ("--cut 2-4", "--cut"),
+      ("--outage 6", "--outage"),
+      ("--lie 6=1s", "--lie"),
+      ("--lie 1", "--lie"),
       ("--drift-limit 500001", "--drift-limit"),
     ] {
       result = run_command(arguments)

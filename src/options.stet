@@ -3,7 +3,7 @@ import cli
 import ./drift
 import ./node { Config }
 import ./sim/cluster { Plan }
-import ./sim/faults { Faults, Length, RandomCrashes, Window }
+import ./sim/faults { Faults, Length, Lie, RandomCrashes, Window }
 import ./sim/network { Conditions, Percent }
 
 type Period = Duration where 0s < it <= faults.longest, "has to be above 0s, and at most 100 years"
@@ -30,10 +30,16 @@ pub data Options {
   crash: List<Window>,  // keep these nodes down, and then restart them, as in 2@3m..3m10s
   crash_every: Period?,  // crash each node at random, after this long up on average
   downtime: Length = 10s,  // the longest that a random crash lasts
+  cut: List<Window>,  // cut these nodes off from the network, as in 1@2m..
+  outage: List<Window>,  // keep these servers down, as in 1-3@2m..5m
+  lie: List<Lie>,  // make these servers wrong by an offset, as in 4-5@1m..3m=+2s
   verbose: Bool,  // log every poll, reply and round
 }
   where wait <= poll, "--wait can't be longer than --poll",
-    crash.all(window => window.last <= nodes), "--crash names a node that isn't there"
+    crash.all(window => window.last <= nodes), "--crash names a node that isn't there",
+    cut.all(window => window.last <= nodes), "--cut names a node that isn't there",
+    outage.all(window => window.last <= servers), "--outage names a server that isn't there",
+    lie.all(told => told.window.last <= servers), "--lie names a server that isn't there"
 
 pub Options is cli.Cli {
   drift_limit as "--drift-limit PPM",
@@ -42,6 +48,9 @@ pub Options is cli.Cli {
   repeat as "--repeat PERCENT",
   late as "--late PERCENT",
   crash as "--crash WINDOW",
+  cut as "--cut WINDOW",
+  outage as "--outage WINDOW",
+  lie as "--lie WINDOW=OFFSET",
   verbose as "-v --verbose"
 }
 
@@ -71,6 +80,9 @@ pub fn Options.plan(self) -> Plan {
         mean_uptime: mean.micros(),
         longest_downtime: @downtime.micros(),
       }),
+      cuts: @cut,
+      outages: @outage,
+      lies: @lie,
     },
   }
 }

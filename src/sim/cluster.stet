@@ -147,7 +147,7 @@ fn Cluster.wake(edit self, index: Int) -> Event? {
   edit running = machine.running else return none
   step = running.wake(machine.clock.read(@now), edit machine.storage)
   if step is :idle { return none }  // This alarm was set before a crash.
-  if step is :polled(id) {
+  if step is :polled(id) and not @plan.faults.is_cut_off(index, @now) {
     for server in 0..@plan.config.servers { @send(:deliver_request(index, server, id)) }
   }
 
@@ -165,12 +165,14 @@ fn Cluster.set_alarm(edit self, index: Int) {
 
 // A server keeps no state, so it answers a repeated request again, with a new reading.
 fn Cluster.serve(edit self, index: Int, server: Int, id: RoundId) {
+  offset = @plan.faults.server_offset(server, @now) else return
   margin = @server_rng.between(@plan.margin / 2, @plan.margin)
-  reading = Reading { time: @now + @server_rng.between(-margin, margin), margin }
+  reading = Reading { time: @now + offset + @server_rng.between(-margin, margin), margin }
   @send(:deliver_reply(index, Reply { round: id, server, reading }))
 }
 
 fn Cluster.deliver_reply(edit self, index: Int, reply: Reply) -> Event? {
+  if @plan.faults.is_cut_off(index, @now) { return none }
   before = @status(index)
   edit machine = @machines[index]
   edit running = machine.running else return none

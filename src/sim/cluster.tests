@@ -1,5 +1,5 @@
 import /src/round { Verdict }
-import ./faults { RandomCrashes, Window }
+import ./faults { Lie, RandomCrashes, Window }
 
 const second = 1_000_000
 
@@ -153,6 +153,37 @@ test "random crashes come at about the rate that was asked for" {
   expect 100 < times_of(seen, what => what is :crashed).size < 140
 }
 
+test "a node holds over while it's cut off, or most servers are down" {
+  faults =
+    each(Faults { cuts: [window("1@15s..45s")] }, Faults { outages: [window("2-3@15s..45s")] })
+  plan = Plan { ..calm, faults }
+  seen = events_of(plan)
+  check_rules(plan, seen)
+  expect times_of(seen, what => what is :woke(:no_majority(_))) == [21, 31, 41]
+  expect times_of(seen, what => what is :woke(:agreed(_))) == [1, 11, 51]
+}
+
+test "a cut stops a node's requests, and replies that are already on their way" {
+  plan = Plan { ..calm, faults: Faults { cuts: [window(each("1@..1us", "1@1us..1s"))] } }
+  expect times_of(events_of(plan), what => what is :woke(:no_majority(0))) == [1]
+}
+
+test "one liar in three is outvoted, and two that collude fool the nodes" {
+  for (liars, is_fooled) in [("3", false), ("2-3", true)] {
+    plan = Plan { ..calm, faults: Faults { lies: [Lie { window: window(liars), offset: 2s }] } }
+    seen = events_of(plan)
+    check_rules(plan, seen)
+    expect seen.count(event => event.what == :woke(:agreed(3))) == 12
+    expect is_ever_wrong(seen) == is_fooled
+  }
+}
+
+test "servers that all disagree leave the time unknown" {
+  lies = [Lie { window: window("2"), offset: 2s }, Lie { window: window("3"), offset: -2s }]
+  seen = events_of(Plan { ..calm, faults: Faults { lies } })
+  expect seen.all(event => event.after == :up(:unknown))
+}
+
 // Draws a harsh plan with clocks in the limit. Some take only microseconds, where rounding and ties
 // matter most.
 fn harsh_plan(edit rng: random.Rng) -> Plan {
@@ -193,4 +224,29 @@ test "the rules hold, and no node is wrong, through any losses and crashes" (see
   seen = events_of(plan)
   check_rules(plan, seen)
   expect not is_ever_wrong(seen)
+}
+
+// Makes the first servers lie by about a round trip, so that they often overlap the honest ones.
+fn Plan.add_liars(edit self, liars: Int, edit rng: random.Rng) {
+  reach = 2 * (@margin + @conditions.delay) + 2
+  shared_offset = rng.between(-reach, reach)
+  for number in 1..=liars {
+    offset = if rng.chance(0.7) { shared_offset } else { rng.between(-reach, reach) }
+    @faults.lies.push(Lie { window: Window { first: number, last: number }, offset: offset * 1us })
+  }
+}
+
+test "a minority of liars never makes a node wrong" (seed: Int) {
+  var rng = random.new(seed), plan = harsh_plan(edit rng)
+  plan.add_liars((plan.config.servers - 1) / 2, edit rng)
+  seen = events_of(plan)
+  check_rules(plan, seen)
+  expect not is_ever_wrong(seen)
+}
+
+test "the other rules hold even if every server lies and the clocks break the limit" (seed: Int) {
+  var rng = random.new(seed), plan = harsh_plan(edit rng)
+  plan.add_liars(plan.config.servers, edit rng)
+  plan.drift = 500_000
+  check_rules(plan, events_of(plan))
 }

@@ -36,7 +36,51 @@ pub Window is FromText {
 
 fn read_length(text: Str) -> Length? { Length.of(try time.parse_duration(text)) }
 
+// `index` counts from 0.
+pub fn Window.covers(self, index: Int, now: Int) -> Bool {
+  @first <= index + 1 <= @last
+    and @start.micros() <= now
+    and (@end is not some(end) or now < end.micros())
+}
+
+// Servers that add `offset` to their readings and claim their usual margin, as in `4-5@1m..=+2s`.
+pub data Lie { window: Window, offset: Duration } where -longest <= offset <= longest
+
+Lie is Shown {
+  fn text(self) -> Text { "{@window}={time.format_duration(@offset)}" }
+}
+
+pub Lie is FromText {
+  misfit = "has to be WINDOW=OFFSET, such as 5=-80ms or 4-5@1m..3m=+2s"
+
+  fn read(text: Str) -> Lie? {
+    (window, some(offset)) = text.cut('=') else return none
+    if offset.strip_prefix("-") is some(behind) {
+      return Lie { window: try Window.read(window), offset: -(try read_length(behind)) }
+    }
+
+    Lie { window: try Window.read(window), offset: try read_length(offset.trim_prefix("+")) }
+  }
+}
+
 // Each node is up for `mean_uptime` on average, and then down for as long as `longest_downtime`.
 pub data RandomCrashes { mean_uptime: Int, longest_downtime: Int } where mean_uptime > 0
 
-pub data Faults { crashes: List<Window> = [], random_crashes: RandomCrashes? = none }
+pub data Faults {
+  crashes: List<Window> = [],
+  random_crashes: RandomCrashes? = none,
+  cuts: List<Window> = [],     // Nodes that can neither send nor receive.
+  outages: List<Window> = [],  // Servers that ignore requests.
+  lies: List<Lie> = [],
+}
+
+pub fn Faults.is_cut_off(self, node: Int, now: Int) -> Bool {
+  @cuts.any(window => window.covers(node, now))
+}
+
+// Returns what a server adds to its reading, or none if it's down. Of several lies, the last wins.
+pub fn Faults.server_offset(self, server: Int, now: Int) -> Int? {
+  if @outages.any(window => window.covers(server, now)) { return none }
+  lie = @lies.last_where(lie => lie.window.covers(server, now)) else return 0
+  lie.offset.micros()
+}
