@@ -5,22 +5,26 @@ import cli
 import io
 import ./options { Options }
 import ./report/narration
+import ./report/summary { Summary }
 import ./sim/cluster
 
 fn main() -> u8 {
   chosen = cli.read<Options>("clockvote") catch e { return cli.report(e) }
   plan = chosen.plan()
-  var was_wrong = false
+  var totals = Summary.new(plan.nodes)
   io.with_stdout(print => {
-    _ = cluster.run(plan, event => {
-      if event.is_wrong() { was_wrong = true }
-      if chosen.verbose or narration.is_notable(event) {
+    traffic = cluster.run(plan, event => {
+      totals.add(event)
+      if not chosen.quiet and (chosen.verbose or narration.is_notable(event)) {
         print("{narration.line(event, plan.config.servers)}\n")
       }
     })
+
+    if not chosen.quiet { print("\n") }
+    print(totals.text(traffic))
   }) catch e {
     return io.report(3, "clockvote: the output is incomplete: {e}")
   }
 
-  if was_wrong { 1 } else { 0 }
+  if totals.first_wrong is none { 0 } else { 1 }
 }

@@ -14,6 +14,12 @@ test "the log has each change of state, and --verbose has the rest" with scenari
         0:00:01.000  node 1  synced   0:00:01.000 ±0.205ms    majority: 1 of 1 replied
         0:00:20.000  node 1  synced   0:00:20.000 ±0.805ms    end of the run
 
+        node  synced  holdover  unknown  down  crashes  agreed  votes  repeated  stale    widest
+           1   95.0%      0.0%     5.0%  0.0%        0     2/2      2         0      0  ±3.405ms
+
+        Messages: 4 sent, 0 lost, 0 repeated, 0 held up.
+        No node claimed an interval that missed the true time.
+
         """,
     }
 
@@ -50,6 +56,7 @@ test "an option that's out of range is refused" with scenarios {
       ("--outage 6", "--outage"),
       ("--lie 6=1s", "--lie"),
       ("--lie 1", "--lie"),
+      ("-v -q", "--quiet"),
       ("--drift-limit 500001", "--drift-limit"),
     ] {
       result = run_command(arguments)

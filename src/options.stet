@@ -34,8 +34,10 @@ pub data Options {
   outage: List<Window>,  // keep these servers down, as in 1-3@2m..5m
   lie: List<Lie>,  // make these servers wrong by an offset, as in 4-5@1m..3m=+2s
   verbose: Bool,  // log every poll, reply and round
+  quiet: Bool,  // leave out the log
 }
   where wait <= poll, "--wait can't be longer than --poll",
+    not (verbose and quiet), "--verbose and --quiet can't both be given",
     crash.all(window => window.last <= nodes), "--crash names a node that isn't there",
     cut.all(window => window.last <= nodes), "--cut names a node that isn't there",
     outage.all(window => window.last <= servers), "--outage names a server that isn't there",
@@ -51,7 +53,8 @@ pub Options is cli.Cli {
   cut as "--cut WINDOW",
   outage as "--outage WINDOW",
   lie as "--lie WINDOW=OFFSET",
-  verbose as "-v --verbose"
+  verbose as "-v --verbose",
+  quiet as "-q --quiet"
 }
 
 pub fn Options.plan(self) -> Plan {

@@ -1,0 +1,91 @@
+// Adds a run's events up into a table with a row for each node, and a verdict.
+import unicode
+import /src/sim/events { Event }
+import /src/sim/network { Traffic }
+import ./units
+
+type Tally {
+  since: Int = 0,  // The time of the node's last event.
+  synced: Int = 0,
+  holdover: Int = 0,
+  unknown: Int = 0,
+  down: Int = 0,
+  crashes: Int = 0,
+  agreed: Int = 0,
+  rounds: Int = 0,
+  votes: Int = 0,
+  repeated: Int = 0,
+  stale: Int = 0,
+  widest: Int? = none,
+}
+
+pub type Summary { tallies: List<Tally>, pub readonly first_wrong: Event? = none }
+
+pub fn Summary.new(nodes: Size) -> Summary { Summary { tallies: List.filled(nodes, Tally {}) } }
+
+pub fn Summary.add(edit self, event: Event) {
+  if @first_wrong is none and event.is_wrong() { @first_wrong = event }
+  @tallies[event.node].add(event)
+}
+
+fn Tally.add(edit self, event: Event) {
+  elapsed = event.time - @since
+  @since = event.time
+  match event.before {
+    :up(:synced(_)) => @synced += elapsed
+    :up(:holdover(_)) => @holdover += elapsed
+    :up(:unknown) => @unknown += elapsed
+    :down => @down += elapsed
+  }
+
+  // An interval is at its widest just before it's replaced or lost, which is always at an event.
+  if event.before.span() is some(span) { @widest = max(span.width(), @widest else 0) }
+  if event.what is :woke(:agreed(_) | :no_majority(_)) { @rounds += 1 }
+  match event.what {
+    :crashed => @crashes += 1
+    :woke(:agreed(_)) => @agreed += 1
+    :received(_, :counted) => @votes += 1
+    :received(_, :repeated) => @repeated += 1
+    :received(_, :stale) => @stale += 1
+    :received(_, :unknown_server) => panic("only configured servers are simulated")
+    :booted(_) | :woke(_) | :ended => {}
+  }
+}
+
+const headings: List<Text> = [
+  "node", "synced", "holdover", "unknown", "down", "crashes", "agreed", "votes", "repeated",
+  "stale", "widest",
+]
+
+fn Tally.row(self, number: Int) -> List<Text> {
+  [
+    "{number}",
+    @share(@synced),
+    @share(@holdover),
+    @share(@unknown),
+    @share(@down),
+    "{@crashes}",
+    "{@agreed}/{@rounds}",
+    "{@votes}",
+    "{@repeated}",
+    "{@stale}",
+    @widest.map(width => units.uncertainty_text(width)) else "-",
+  ]
+}
+
+fn Tally.share(self, time: Int) -> Text { "{(100.0 * F64(time) / F64(@since)).to_fixed(1)}%" }
+
+// Call this once the run has ended.
+pub fn Summary.text(self, traffic: Traffic) -> Text {
+  var rows: List<List<Text>> = [headings]
+  for index, tally in @tallies { rows.push(tally.row(index + 1)) }
+  grid = unicode.format_table(rows, List.filled(headings.size, unicode.Align.right))
+  messages =
+    "{traffic.sent} sent, {traffic.lost} lost, {traffic.repeated} repeated, {traffic.late} held up"
+  "{grid}\nMessages: {messages}.\n{@verdict()}\n"
+}
+
+fn Summary.verdict(self) -> Text {
+  event = @first_wrong else return "No node claimed an interval that missed the true time."
+  "WRONG: node {event.node + 1}'s interval missed the true time, first seen at {units.time_text(event.time)}."
+}

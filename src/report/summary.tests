@@ -1,0 +1,50 @@
+import /src/disk { RoundId }
+import /src/estimate { Reading }
+import /src/interval { Interval }
+import /src/round { Reply }
+import /src/sim/events { Happening, Status }
+
+fn synced(earliest: Int, latest: Int) -> Status { :up(:synced(Interval { earliest, latest })) }
+fn holdover(earliest: Int, latest: Int) -> Status { :up(:holdover(Interval { earliest, latest })) }
+
+fn Summary.see(edit self, time: Int, what: Happening, before: Status, after: Status) {
+  @add(Event { time, node: 0, what, before, after })
+}
+
+test "each stretch of time and each reply goes in its own column" {
+  var summary = Summary.new(1)
+  reply = Reply { round: RoundId(1), server: 0, reading: Reading { time: 0, margin: 0 } }
+  summary.see(0, :booted(0), :down, :up(:unknown))
+  for _ in 0..4 {
+    summary.see(1, :received(reply, :counted), :up(:unknown), :up(:unknown))
+  }
+
+  for _ in 0..3 {
+    summary.see(2, :received(reply, :repeated), :up(:unknown), :up(:unknown))
+  }
+
+  for _ in 0..2 {
+    summary.see(3, :received(reply, :stale), :up(:unknown), :up(:unknown))
+  }
+
+  summary.see(100, :woke(:agreed(4)), :up(:unknown), synced(90, 110))
+  summary.see(500, :woke(:no_majority(0)), synced(480, 520), holdover(480, 520))
+  summary.see(800, :crashed, holdover(770, 830), :down)
+  summary.see(1000, :ended, :down, :down)
+  expect summary.text(Traffic { sent: 9, lost: 3, repeated: 2, late: 1 }) == """
+    node  synced  holdover  unknown   down  crashes  agreed  votes  repeated  stale    widest
+       1   40.0%     30.0%    10.0%  20.0%        1     1/2      4         3      2  ±0.030ms
+
+    Messages: 9 sent, 3 lost, 2 repeated, 1 held up.
+    No node claimed an interval that missed the true time.
+
+    """
+}
+
+test "the verdict names the first miss, even if that event mends it" {
+  var summary = Summary.new(1)
+  summary.see(5000, :woke(:agreed(3)), synced(0, 4999), synced(0, 5000))
+  summary.see(9000, :ended, synced(9001, 9500), synced(9001, 9500))
+  expect summary.verdict()
+    == "WRONG: node 1's interval missed the true time, first seen at 0:00:00.005."
+}
