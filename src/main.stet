@@ -6,22 +6,24 @@ import io
 import ./options { Options }
 import ./report/narration
 import ./report/summary { Summary }
+import ./report/timeline { Timeline }
 import ./sim/cluster
 
 fn main() -> u8 {
   chosen = cli.read<Options>("clockvote") catch e { return cli.report(e) }
   plan = chosen.plan()
-  var totals = Summary.new(plan.nodes)
+  var totals = Summary.new(plan.nodes), chart = Timeline.new(plan.nodes, plan.duration)
   io.with_stdout(print => {
     traffic = cluster.run(plan, event => {
       totals.add(event)
+      chart.add(event)
       if not chosen.quiet and (chosen.verbose or narration.is_notable(event)) {
         print("{narration.line(event, plan.config.servers)}\n")
       }
     })
 
     if not chosen.quiet { print("\n") }
-    print(totals.text(traffic))
+    print("{chart.text()}\n{totals.text(traffic)}")
   }) catch e {
     return io.report(3, "clockvote: the output is incomplete: {e}")
   }

@@ -14,6 +14,10 @@ test "the log has each change of state, and --verbose has the rest" with scenari
         0:00:01.000  node 1  synced   0:00:01.000 ±0.205ms    majority: 1 of 1 replied
         0:00:20.000  node 1  synced   0:00:20.000 ±0.805ms    end of the run
 
+              0:00:00.000                                      0:00:20.000
+           1  ???=========================================================
+              = synced   ~ holdover   ? unknown   x down   ! wrong
+
         node  synced  holdover  unknown  down  crashes  agreed  votes  repeated  stale    widest
            1   95.0%      0.0%     5.0%  0.0%        0     2/2      2         0      0  ±3.405ms
 
