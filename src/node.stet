@@ -84,7 +84,7 @@ pub fn Node.receive(edit self, reply: Reply, now: Ticks) -> Verdict {
   claim if result is :counted {
     old @open_round is some(before)
       and @open_round is some(after)
-      and after.id == before.id
+      and (after.id, after.sent, after.deadline) == (before.id, before.sent, before.deadline)
       and after.votes == before.votes.with_item_at(
         reply.server,
         estimate.of_reading(reply.reading, before.sent, now, @config.drift_limit),
