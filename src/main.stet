@@ -18,7 +18,7 @@ fn main() -> u8 {
       totals.add(event)
       chart.add(event)
       if not chosen.quiet and (chosen.verbose or narration.is_notable(event)) {
-        print("{narration.line(event, plan.config.servers)}\n")
+        print("{narration.line(event, plan)}\n")
       }
     })
 

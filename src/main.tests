@@ -34,6 +34,13 @@ test "the log has each change of state, and --verbose has the rest" with scenari
   })
 }
 
+test "the log's columns line up with ten nodes" with scenarios {
+  with_tool(() => {
+    log = run_command("--nodes 10 --duration 1ms").stdout
+    expect log.contains("node  9  unknown") and log.contains("node 10  unknown")
+  })
+}
+
 test "a run in which a node is wrong says so, and exits with 1" with scenarios {
   with_tool(() => {
     result = run_command("--drift 100000")

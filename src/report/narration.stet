@@ -1,4 +1,5 @@
 // Tells a run's story, with a line for an event.
+import /src/sim/cluster { Plan }
 import /src/sim/events { Event, Happening, Status }
 import ./units
 
@@ -11,7 +12,7 @@ pub fn is_notable(event: Event) -> Bool {
   }
 }
 
-pub fn line(event: Event, servers: Int) -> Text {
+pub fn line(event: Event, plan: Plan) -> Text {
   warning = if event.after.is_wrong_at(event.time) {
     "  WRONG"
   } else if event.before.is_wrong_at(event.time) {
@@ -21,8 +22,9 @@ pub fn line(event: Event, servers: Int) -> Text {
   }
 
   time = units.time_text(event.time)
+  number = "{event.node + 1}".pad_start("{plan.nodes}".size)
   status = status_text(event.after).pad_end(31)
-  "{time}  node {event.node + 1}  {status}  {happening_text(event.what, servers)}{warning}"
+  "{time}  node {number}  {status}  {happening_text(event.what, plan.config.servers)}{warning}"
 }
 
 fn status_text(status: Status) -> Text {

@@ -87,5 +87,6 @@ pub fn Summary.text(self, traffic: Traffic) -> Text {
 
 fn Summary.verdict(self) -> Text {
   event = @first_wrong else return "No node claimed an interval that missed the true time."
-  "WRONG: node {event.node + 1}'s interval missed the true time, first seen at {units.time_text(event.time)}."
+  time = units.time_text(event.time)
+  "WRONG: node {event.node + 1}'s interval missed the true time, first seen at {time}."
 }

@@ -9,8 +9,8 @@ pub fn time_text(time: Int) -> Text {
 
 fn clock_face(ms: Int) -> Text {
   seconds = ms / 1000
-  minutes = seconds / 60
-  "{minutes / 60}:{(minutes % 60).zero_pad(2)}:{(seconds % 60).zero_pad(2)}.{(ms % 1000).zero_pad(3)}"
+  minute = (seconds / 60 % 60).zero_pad(2)
+  "{seconds / 3600}:{minute}:{(seconds % 60).zero_pad(2)}.{(ms % 1000).zero_pad(3)}"
 }
 
 // Writes half of an interval's width. It rounds up, so as never to look surer than the node is.
