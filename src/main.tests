@@ -34,6 +34,29 @@ test "the log has each change of state, and --verbose has the rest" with scenari
   })
 }
 
+// Returns the timeline of a minute's run, in which a column is a second and a round starts
+// every 10.
+fn timeline_with(faults: Str) -> Text {
+  result = run_command("{exact} --duration 1m --poll 10s -q {faults}")
+  result.stdout.lines()[1].trim_prefix("   1  ")
+}
+
+test "each fault option has its effect" with scenarios {
+  with_tool(() => {
+    holding_over = "?====================~~~~~~~~~~~~~~~~~~~~==================="
+    expect timeline_with("--outage 1-3@15s..35s") == holding_over
+    expect timeline_with("--cut 1@15s..35s") == holding_over
+    expect timeline_with("--lie 1-2@15s..35s=1s --lie 3@15s..35s=-1s") == holding_over
+    expect timeline_with("--outage 1 --lie 2=1s") == "?" + "=".repeat(59)
+    expect timeline_with("--lie 1-3@15s..35s=1s") == holding_over.replace("~", "!")
+    expect timeline_with("--outage 1-3@15s..35s --crash 1@25s..30s")
+      == "?====================~~~~xxxxx???????????==================="
+    expect timeline_with("--crash-every 1us --downtime 876000h") == "x".repeat(60)
+    expect run_command("{exact} --crash 1@5s..").stdout.lines()[2]
+      == "0:00:05.000  node 1  down                             crashed"
+  })
+}
+
 test "the log's columns line up with ten nodes" with scenarios {
   with_tool(() => {
     log = run_command("--nodes 10 --duration 1ms").stdout
