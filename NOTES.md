@@ -23,3 +23,23 @@ change, and rule 6 then holds only when a majority's honest replies all arrive.
 5. A node with no trusted interval says that the time is unknown.
 6. A node never claims an interval that misses the true time, so long as most of its servers are
    honest and its clock stays within the drift limit.
+
+## Other rules
+- A node polls as soon as it boots, and then every `--poll` by its own clock, with no retries.
+- A round always stays open for the whole of `--wait`. A reply at or after that is stale.
+- Intervals that only touch agree on that instant. Exactly half of the servers aren't a majority.
+- Rival overlaps aren't chosen between. The node trusts one span that covers them all.
+- A newly agreed interval replaces the old one, even if it's wider or the two don't overlap. So a
+  node's time can step backward, and it recovers from a lying majority at the next honest one.
+- A synced node's interval widens between rounds too. Holdover begins when a round fails, and has no
+  time limit.
+- A crash loses the trusted interval, since a node can't tell how long it was down. Only its count
+  of rounds is saved.
+- A node's clock has one steady error for the whole run. `--drift` may be above `--drift-limit`, to
+  show what then goes wrong.
+- An honest server claims a margin from half of `--margin` to all of it, and is right to within
+  that. It answers a repeated request again, with a new reading.
+- A fault's window includes its start and not its end. A node stays down until all of its
+  overlapping crashes end. An outage beats a lie, and of overlapping lies the last one given wins.
+- A node that's cut off neither sends nor receives, but requests that it had already sent go on. The
+  count of lost messages is only those that `--loss` dropped.
