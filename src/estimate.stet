@@ -67,6 +67,4 @@ pub proof fn coasting_never_narrows(
 ) {
   require estimate.as_of <= now <= later
   claim estimate.at(now, limit).width() <= estimate.at(later, limit).width()
-
-  drift.allowance_never_shrinks(limit, now - estimate.as_of, later - estimate.as_of)
 }

@@ -62,10 +62,6 @@ pub proof fn holdover_never_narrows(before: Node, now: Ticks, after: Node, later
       and after.time(later) is :holdover(span) {
     earlier.width() <= span.width()
   }
-
-  if before.trusted is some(trusted) {
-    estimate.coasting_never_narrows(trusted, before.config.drift_limit, now, later)
-  }
 }
 
 // Returns the clock reading at which the node next has something to do.

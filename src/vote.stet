@@ -71,7 +71,7 @@ fn earliest_contender(votes: [Interval?]) -> Int {
       }
     }
   } by {
-    contender_has_a_vote(votes, time)
+    contender_has_a_vote(votes, time)  // The silent servers can't carry a time by themselves.
     overlap_has_a_start(votes, time)
   }
 
@@ -93,7 +93,7 @@ fn latest_contender(votes: [Interval?]) -> Int {
       }
     }
   } by {
-    contender_has_a_vote(votes, time)
+    contender_has_a_vote(votes, time)  // The silent servers can't carry a time by themselves.
     overlap_has_an_end(votes, time)
   }
 

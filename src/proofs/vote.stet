@@ -58,6 +58,7 @@ proof fn overlap_has_an_end(votes: [Interval?], time: Int) {
   claim first_to_end(votes, time) is some(first)
     and (not could_have_majority(votes, time) or could_have_majority(votes, first.latest))
 
+  // Every vote that backs this time is still open when the first of them ends.
   if first_to_end(votes, time) is some(first) { same_backers_suffice(votes, time, first.latest) }
 }
 
