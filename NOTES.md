@@ -1,19 +1,5 @@
 # Notes
 
-## Open question
-**How wide is the trusted span when some servers are silent?** SPEC.md says that a node "trusts the
-span where enough intervals overlap", and leaves rival overlaps to the builder. Trusting only the
-bare overlap lets a minority mislead a node. Say that the time is 2, and of three servers an honest
-one says 0 to 10, a faulty one says 8 to 20, and the other honest one's reply is lost. Two of three
-agree on 8 to 10, which is wrong.
-
-So silent servers count against the new time twice. They don't help it to a majority, and they're
-assumed to side with any rival. Once a majority agrees, the node trusts the smallest span that
-covers every time which has a majority, or would have one if the silent servers backed it. Above,
-that's 0 to 20. When every server replies, only real majorities count. The price is a wider interval
-after a round with losses. If the owner wants the bare overlap, `vote.decide` is the place to
-change, and rule 6 then holds only when a majority's honest replies all arrive.
-
 ## Rules that must always hold
 1. A server gets one vote per round, however often its reply is repeated.
 2. A stale reply gets no vote, even after the node restarts.
@@ -28,7 +14,11 @@ change, and rule 6 then holds only when a majority's honest replies all arrive.
 - A node polls as soon as it boots, and then every `--poll` by its own clock, with no retries.
 - A round always stays open for the whole of `--wait`. A reply at or after that is stale.
 - Intervals that only touch agree on that instant. Exactly half of the servers aren't a majority.
-- Rival overlaps aren't chosen between. The node trusts one span that covers them all.
+- Rival overlaps aren't chosen between. Once a majority agrees, the node trusts the smallest span
+  that covers every time which has a majority, or would have one if the silent servers backed it.
+  So the span is wider after a round with losses, and rule 6 needs that. Say that the time is 2, an
+  honest server says 0 to 10, a liar says 8 to 20, and the other honest reply is lost. The bare
+  overlap, 8 to 10, is wrong, and the node trusts 0 to 20.
 - A newly agreed interval replaces the old one, even if it's wider or the two don't overlap. So a
   node's time can step backward, and it recovers from a lying majority at the next honest one.
 - A synced node's interval widens between rounds too. Holdover begins when a round fails, and has no
