@@ -31,6 +31,11 @@ pub type Node {
   next_poll: Ticks = 0,
 }
   claim if @open_round is some(current) { current.votes.size == @config.servers }
+  // A round's deadline and the next poll are both measured from the round's start.
+  claim if @open_round is some(current) {
+    current.deadline == current.sent + @config.wait
+      and @next_poll == current.sent + @config.poll_every
+  }
   // Until a majority agrees again, a node keeps its trusted interval and its drift limit.
   claim every method {
     @config == old @config and (@is_synced or @trusted == old @trusted)
@@ -38,6 +43,9 @@ pub type Node {
 
 pub fn Node.boot(config: Config) -> Node {
   claim result.config == config and result.trusted is none and result.open_round is none
+
+  // Its first poll is due at once.
+  claim result.alarm() == 0
 
   Node { config }
 }
@@ -91,6 +99,9 @@ pub fn Node.receive(edit self, reply: Reply, now: Ticks) -> Verdict {
 
   claim @trusted == old @trusted and @is_synced == old @is_synced
 
+  // No reply can put off the round's close, or the next poll.
+  claim @alarm() == (old self).alarm()
+
   edit current = @open_round else return :stale
   current.receive(reply, now, @config.drift_limit)
 }
@@ -98,6 +109,24 @@ pub fn Node.receive(edit self, reply: Reply, now: Ticks) -> Verdict {
 pub fn Node.wake(edit self, now: Ticks, edit storage: Disk) -> Step {
   claim (result is :idle) == (now < (old self).alarm())
   claim if result is :idle { self == old self }
+
+  // A node polls whenever its alarm is due between rounds. That round is due to close after `wait`,
+  // and the next to start `poll_every` after this one did, however this one ends.
+  claim (result is :polled(_)) == (old @open_round is none and now >= (old self).alarm())
+  claim if result is :polled(_) {
+    @alarm() == now + @config.wait and @open_round?.deadline == @alarm()
+  }
+
+  claim if old @open_round is some(current) {
+    if now < current.sent + @config.wait {
+      result is :idle
+    } else {
+      @open_round is none and @alarm() == current.sent + @config.poll_every
+    }
+  }
+
+  // A node never sets its alarm more than one period ahead.
+  claim result is :idle or @alarm() <= now + @config.poll_every
 
   // A round starts with no votes, under an id that this node has never used, in any life.
   claim if result is :polled(id) {

@@ -36,6 +36,14 @@ test "a node polls at once, and then keeps its rhythm" {
   expect node.wake(1000, edit storage) == :polled(RoundId(2))
 }
 
+test "a late close doesn't put off the next poll, and a late poll still gets its whole wait" {
+  var storage = Disk.new(), node = Node.boot(config)
+  _ = node.wake(0, edit storage)
+  expect node.wake(700, edit storage) == :no_majority(0) and node.alarm() == 1000
+  expect node.wake(3500, edit storage) == :polled(RoundId(2)) and node.alarm() == 3600
+  expect node.wake(3600, edit storage) == :no_majority(0) and node.alarm() == 4500
+}
+
 test "holdover widens, ignores a lone precise server, and ends with the next majority" {
   var storage = Disk.new(), node = Node.boot(config)
   expect node.run_round(edit storage, [5000, 5000]) == :agreed(2)

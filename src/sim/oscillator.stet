@@ -6,14 +6,24 @@ pub type RateError = Int where -500_000 <= it <= 500_000
 
 pub data Oscillator { booted_at: Int, error: RateError }
 
+pub spec fn Oscillator.ticks_at(self, true_time: Int) -> Int {
+  (true_time - @booted_at) * (million + @error) / million
+}
+
 pub fn Oscillator.read(self, true_time: Int) -> Ticks {
   require @booted_at <= true_time
+  claim result == @ticks_at(true_time)
 
   Int(i128(true_time - @booted_at) * (million + @error) / million)
 }
 
 // Returns the first true time at which the clock reads `ticks` or more.
 pub fn Oscillator.reaches(self, ticks: Ticks) -> Int {
+  claim result >= @booted_at
+  claim every true_time: Int {
+    if true_time >= @booted_at { (@ticks_at(true_time) >= ticks) == (true_time >= result) }
+  }
+
   rate = i128(million + @error)
   @booted_at + Int((i128(ticks) * million + rate - 1) / rate)
 }
