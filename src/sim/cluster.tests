@@ -1,5 +1,6 @@
 import /src/round { Verdict }
 import ./faults { Lie, RandomCrashes, Window }
+import ./model
 
 const second = 1_000_000
 
@@ -32,7 +33,9 @@ type Watch {
 }
 
 // Checks rules 1 to 5 of NOTES.md, which have to hold however bad the servers and clocks are.
+// A node that did nothing would keep those, so it also has to do just what the model does.
 fn check_rules(plan: Plan, seen: [Event]) {
+  model.check_run(plan.config, seen)
   var watches = List.filled(plan.nodes, Watch {})
   expect seen.map(event => event.time).is_sorted()
   for event in seen {

@@ -1,0 +1,115 @@
+// A plain model of a node, written from SPEC.md and NOTES.md. It follows a run's events, and works
+// out when each node had to wake, what it had to do and what it had to say. It calls none of the
+// node's code, so that one slip can't change both.
+import /src/disk { RoundId }
+import /src/interval { Interval }
+import /src/node { Config, Step }
+import /src/round { Reply, Verdict }
+import ./events { Event, Status }
+
+const million = 1_000_000
+
+// The time was from `low` to `high` when the node's clock read `ticks`.
+data Belief { low: Int, high: Int, ticks: Int }
+
+type Model {
+  config: Config,
+  booted_at: Int,
+  clock_error: Int,
+  last_poll: Int? = none,
+  open_round: RoundId? = none,
+  votes: Map<Int, Belief> = Map(),
+  trusted: Belief? = none,
+  is_synced: Bool = false,
+}
+
+pub fn check_run(config: Config, seen: [Event]) {
+  var running = Map<Int, Model>()
+  for event in seen {
+    expect event.before == (running.get(event.node)?.status(event.time) else :down)
+    if event.what is :booted(clock_error) {
+      running[event.node] = Model { config, booted_at: event.time, clock_error }
+    }
+
+    if edit running.get(event.node) is some(model) { model.follow(event) }
+    if event.what is :crashed { _ = running.swap_remove(event.node) }
+    expect event.after == (running.get(event.node)?.status(event.time) else :down)
+  }
+}
+
+fn Model.follow(edit self, event: Event) {
+  now = @clock(event.time)
+
+  // The node hasn't slept through its alarm, and doesn't wake before it.
+  expect event.time == @booted_at or @clock(event.time - 1) < @alarm()
+  if event.what is :woke(_) { expect now >= @alarm() }
+
+  match event.what {
+    :woke(:polled(id)) => {
+      expect @open_round is none
+      @open_round = id
+      @last_poll = now
+      @votes = Map()
+    }
+    :woke(step) => {
+      expect @open_round is not none
+      expect step == @close_round(now)
+    }
+    :received(reply, verdict) => expect verdict == @receive(reply, now)
+    :booted(_) | :crashed | :ended => {}
+  }
+}
+
+fn Model.clock(self, time: Int) -> Int { (time - @booted_at) * (million + @clock_error) / million }
+
+fn Model.alarm(self) -> Int {
+  polled = @last_poll else return 0
+  polled + if @open_round is none { @config.poll_every } else { @config.wait }
+}
+
+fn Model.receive(edit self, reply: Reply, now: Int) -> Verdict {
+  polled = @last_poll else return :stale
+  if @open_round != reply.round or now - polled >= @config.wait { return :stale }
+  if @votes.has(reply.server) { return :repeated }
+  @votes[reply.server] = Belief {
+    low: reply.reading.time - reply.reading.margin,
+    high: reply.reading.time + reply.reading.margin + @longest(now - polled),
+    ticks: now,
+  }
+
+  :counted
+}
+
+fn Model.close_round(edit self, now: Int) -> Step {
+  spans = @votes.values().map(vote => @carry(vote, now))
+  silent = @config.servers - spans.size
+  needed = @config.servers / 2 + 1
+  edges = spans.map(span => span.earliest) + spans.map(span => span.latest)
+  @open_round = none
+  @is_synced = edges.any(time => backers(spans, time) >= needed)
+  if not @is_synced { return :no_majority(spans.size) }
+  possible = edges.filter(time => backers(spans, time) + silent >= needed).sorted()
+  @trusted = Belief { low: possible[0], high: possible[possible.size - 1], ticks: now }
+  :agreed(spans.size)
+}
+
+fn backers(spans: [Interval], time: Int) -> Int {
+  spans.count(span => span.earliest <= time <= span.latest)
+}
+
+// The most true time that can pass while the slowest allowed clock counts this many whole ticks.
+fn Model.longest(self, ticks: Int) -> Int {
+  ((ticks + 1) * million).ceil_div(million - @config.drift_limit)
+}
+
+fn Model.carry(self, belief: Belief, now: Int) -> Interval {
+  ticks = now - belief.ticks
+  doubt = @longest(ticks) - ticks
+  Interval { earliest: belief.low + ticks - doubt, latest: belief.high + ticks + doubt }
+}
+
+fn Model.status(self, time: Int) -> Status {
+  trusted = @trusted else return :up(:unknown)
+  span = @carry(trusted, @clock(time))
+  :up(if @is_synced { :synced(span) } else { :holdover(span) })
+}
