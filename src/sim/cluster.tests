@@ -1,6 +1,7 @@
 import /src/round { Verdict }
 import ./faults { Lie, RandomCrashes, Window }
 import ./model
+import ./script
 
 const second = 1_000_000
 
@@ -33,9 +34,10 @@ type Watch {
 }
 
 // Checks rules 1 to 5 of NOTES.md, which have to hold however bad the servers and clocks are.
-// A node that did nothing would keep those, so it also has to do just what the model does.
+// A node that did nothing would keep those, so the run also has to match the model and the script.
 fn check_rules(plan: Plan, seen: [Event]) {
   model.check_run(plan.config, seen)
+  script.check_run(plan, seen)
   var watches = List.filled(plan.nodes, Watch {})
   expect seen.map(event => event.time).is_sorted()
   for event in seen {
@@ -181,6 +183,15 @@ test "one liar in three is outvoted, and two that collude fool the nodes" {
   }
 }
 
+test "liars that take turns within one round count together" {
+  // Never more than one server is lying, but with this seed each is asked during its turn.
+  lies = ["1@..20ms", "2@20ms..1s"].map(turn => Lie { window: window(turn), offset: 2s })
+  plan = Plan { ..calm, seed: 1, nodes: 1, faults: Faults { lies } }
+  seen = events_of(plan)
+  check_rules(plan, seen)
+  expect is_ever_wrong(seen)
+}
+
 test "servers that all disagree leave the time unknown" {
   lies = [Lie { window: window("2"), offset: 2s }, Lie { window: window("3"), offset: -2s }]
   seen = events_of(Plan { ..calm, faults: Faults { lies } })
@@ -251,5 +262,63 @@ test "the other rules hold even if every server lies and the clocks break the li
   var rng = random.new(seed), plan = harsh_plan(edit rng)
   plan.add_liars(plan.config.servers, edit rng)
   plan.drift = 500_000
+  check_rules(plan, events_of(plan))
+}
+
+// Draws up to three windows, which may be empty, overlap or never end. Their edges are multiples of
+// `step`, so that they often tie with each other, and with polls and deadlines.
+fn draw_windows(members: Int, duration: Int, edit rng: random.Rng) -> List<Window> {
+  step = duration / [6, 300][rng.below(2)]
+  var windows = List<Window>()
+  for _ in 0..rng.below(4) {
+    first = rng.between(1, members)
+    start = rng.below(duration / step) * step * 1us
+    end = start + rng.between(0, duration / step / 2) * step * 1us
+    last = rng.between(first, members)
+    windows.push(Window { first, last, start, end: if rng.chance(0.9) { end } else { none } })
+  }
+
+  windows
+}
+
+// Draws a harsh plan with crashes, cuts and outages that come and go.
+fn scripted_plan(edit rng: random.Rng) -> Plan {
+  var plan = harsh_plan(edit rng)
+  if rng.chance(0.5) { plan.faults.random_crashes = none }
+  plan.faults.crashes = draw_windows(plan.nodes, plan.duration, edit rng)
+  plan.faults.cuts = draw_windows(plan.nodes, plan.duration, edit rng)
+  plan.faults.outages = draw_windows(plan.config.servers, plan.duration, edit rng)
+  plan
+}
+
+// Gives some of the first servers lies that start and stop part way through the run.
+fn Plan.add_passing_lies(edit self, liars: Int, edit rng: random.Rng) {
+  if liars == 0 { return }
+  reach = (2 * (@margin + @conditions.delay) + 2) * [1, 20][rng.below(2)]
+  for stretch in draw_windows(liars, @duration, edit rng) {
+    @faults.lies.push(Lie { window: stretch, offset: rng.between(-reach, reach) * 1us })
+  }
+}
+
+test "no script makes a node wrong, if only a minority ever lies" (seed: Int) {
+  var rng = random.new(seed), plan = scripted_plan(edit rng)
+  plan.add_passing_lies((plan.config.servers - 1) / 2, edit rng)
+  seen = events_of(plan)
+  check_rules(plan, seen)
+  expect not is_ever_wrong(seen)
+}
+
+test "the other rules hold through any script, and a fooled node recovers" (seed: Int) {
+  var rng = random.new(seed), plan = scripted_plan(edit rng)
+  plan.add_passing_lies(plan.config.servers, edit rng)
+  if rng.chance(0.25) { plan.drift = 500_000 }
+  check_rules(plan, events_of(plan))
+}
+
+test "on a reliable network, a round only fails for a scripted fault" (seed: Int) {
+  var rng = random.new(seed), plan = scripted_plan(edit rng)
+  delay = (plan.config.wait - 1) / 3
+  plan.conditions = Conditions { ..plan.conditions, loss: 0.0, late: 0.0, delay }
+  plan.add_passing_lies(plan.config.servers, edit rng)
   check_rules(plan, events_of(plan))
 }

@@ -1,0 +1,119 @@
+// Checks a run against its scripted faults. This reads the windows for itself, and doesn't ask the
+// simulator what they mean.
+import /src/round { Reply }
+import ./cluster { Plan }
+import ./events { Event }
+import ./faults { Faults, Window }
+
+// The true times from `start` to `end`, including both.
+data Stretch { start: Int, end: Int }
+
+fn applies(window: Window, index: Int, time: Int) -> Bool {
+  if window.end is some(end) and time * 1us >= end { return false }
+  window.first - 1 <= index < window.last and time * 1us >= window.start
+}
+
+fn any_applies(windows: [Window], index: Int, time: Int) -> Bool {
+  windows.any(window => applies(window, index, time))
+}
+
+// Nothing changes between the windows' edges, so these times stand for the whole stretch.
+fn Stretch.samples(self, windows: [Window]) -> List<Int> {
+  edges = windows.map(window => window.start) + windows.filter_map(window => window.end)
+  edges.map(edge => edge.micros()).filter(time => @start < time <= @end) + [@start]
+}
+
+// Returns what the server adds to its readings at times in the stretch, with none for being down.
+fn offsets(script: Faults, server: Int, stretch: Stretch) -> List<Int?> {
+  var found = List<Int?>()
+  for time in stretch.samples(script.outages + script.lies.map(lie => lie.window)) {
+    var offset: Int? = 0
+    for lie in script.lies {
+      if applies(lie.window, server, time) { offset = lie.offset.micros() }
+    }
+
+    found.push(if any_applies(script.outages, server, time) { none } else { offset })
+  }
+
+  found
+}
+
+pub fn check_run(plan: Plan, seen: [Event]) {
+  for node in 0..plan.nodes {
+    own = seen.filter(event => event.node == node)
+    expect own.first()?.time == 0 and own.last()?.time == plan.duration
+    for at in 1..own.size {
+      check_downtime(plan.faults, own[at - 1], until: own[at].time)
+    }
+
+    check_rounds(plan, own)
+  }
+}
+
+// A node is down throughout its scripted crashes, and otherwise only for a random one.
+fn check_downtime(script: Faults, event: Event, until: Int) {
+  if event.time == until { return }
+  stretch = Stretch { start: event.time, end: until - 1 }
+  for time in stretch.samples(script.crashes) {
+    if any_applies(script.crashes, event.node, time) {
+      expect event.after == :down
+    } else {
+      expect event.after != :down or script.random_crashes is not none
+    }
+  }
+}
+
+// Takes one node's events.
+fn check_rounds(plan: Plan, own: [Event]) {
+  is_in_limit = plan.drift <= plan.config.drift_limit
+  var poll_times = Map<Int, Int>(), last_poll = 0, may_be_wrong = false
+  for event in own {
+    expect may_be_wrong or not event.before.is_wrong_at(event.time)
+    this_round = Stretch { start: last_poll, end: event.time }
+    match event.what {
+      :woke(:polled(id)) => {
+        poll_times[Int(id)] = event.time
+        last_poll = event.time
+      }
+      :received(reply, _) => {
+        start = poll_times.get(Int(reply.round)) else panic("a reply answers no poll")
+        check_reply(plan, event.node, reply, Stretch { start, end: event.time })
+      }
+      // A node is only wrong after a round with too many liars, and the next good round mends it.
+      :woke(:agreed(_)) =>
+        may_be_wrong = not (is_in_limit and are_most(plan, this_round, told => (told else 0) == 0))
+      :woke(:no_majority(_)) => expect not (is_in_limit
+        and loses_nothing(plan, event.node, this_round)
+        and are_most(plan, this_round, told => told == 0))
+      :woke(:idle) | :booted(_) | :crashed | :ended => {}
+    }
+
+    expect may_be_wrong or not event.after.is_wrong_at(event.time)
+  }
+}
+
+// A reply crossed no cut, and holds what the script had its server say at some time in the trip.
+fn check_reply(plan: Plan, node: Int, reply: Reply, trip: Stretch) {
+  expect not [trip.start, trip.end].any(time => any_applies(plan.faults.cuts, node, time))
+  margin = reply.reading.margin
+  expect plan.margin / 2 <= margin <= plan.margin
+  expect offsets(plan.faults, reply.server, trip).any(told => {
+    told is some(offset) and trip.start - margin <= reply.reading.time - offset <= trip.end + margin
+  })
+}
+
+// Says whether most servers' offsets pass the test throughout the stretch.
+fn are_most(plan: Plan, stretch: Stretch, passes: fn(Int?) -> Bool) -> Bool {
+  servers = List.filled_by(plan.config.servers, server => offsets(plan.faults, server, stretch))
+  2 * servers.count(told => told.all(passes)) > servers.size
+}
+
+// Says whether every request and reply of this round had to arrive in time, on the fastest clock.
+fn loses_nothing(plan: Plan, node: Int, stretch: Stretch) -> Bool {
+  cuts = plan.faults.cuts
+  longest_trip = (2 * plan.conditions.delay * (1_000_000 + plan.drift)).ceil_div(1_000_000)
+  plan.conditions.loss == 0.0
+    and plan.conditions.late == 0.0
+    and longest_trip < plan.config.wait
+    and not stretch.samples(cuts).any(time => any_applies(cuts, node, time))
+}
