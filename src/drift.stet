@@ -24,6 +24,9 @@ pub fn allowance(limit: Limit, ticks: Ticks) -> Int {
     if keeps_to(limit, ticks, elapsed) { ticks - result <= elapsed <= ticks + result }
   }
 
+  // It's no more than the slowest clock needs, to the microsecond above.
+  claim (ticks + result - 1) * (million - limit) < (ticks + 1) * million
+
   // The slowest clock is the worst case. This rounds up.
   slowest = i128(million - limit)
   Int((i128(ticks) * limit + million + slowest - 1) / slowest)

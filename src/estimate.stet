@@ -29,6 +29,10 @@ pub fn of_reading(reading: Reading, sent: Ticks, received: Ticks, limit: drift.L
     }
   }
 
+  // It's widened for the round trip, and for nothing else.
+  claim result.span.latest - result.span.earliest
+    <= 2 * reading.margin + (received - sent) + drift.allowance(limit, received - sent)
+
   round_trip = received - sent
   longest_trip = round_trip + drift.allowance(limit, round_trip)
   span = Interval {
@@ -49,6 +53,10 @@ pub fn Estimate.at(self, now: Ticks, limit: drift.Limit) -> Interval {
       result.has(true_now)
     }
   }
+
+  // It's widened for drift, and for nothing else.
+  claim result.latest - result.earliest
+    <= @span.latest - @span.earliest + 2 * drift.allowance(limit, now - @as_of)
 
   // Both ends use the same allowance. Rounding each by itself could make the width dip.
   ticks = now - @as_of

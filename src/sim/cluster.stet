@@ -1,15 +1,15 @@
 // Runs nodes against simulated servers. True time starts at 0, and jumps from one job to the next.
 import random
-import /src/disk { Disk, RoundId }
+import /src/disk { RoundId }
 import /src/drift
 import /src/estimate { Margin, Reading }
-import /src/node { Config, Node }
+import /src/node { Config }
 import /src/round { Reply }
 import ./agenda { Agenda }
 import ./events { Event, Happening, Status }
 import ./faults { Faults }
+import ./machine { Machine }
 import ./network { Conditions, Network, Traffic }
-import ./oscillator { Oscillator }
 
 pub data Plan {
   seed: Int,
@@ -20,13 +20,6 @@ pub data Plan {
   margin: Margin,      // The widest that a server claims.
   conditions: Conditions,
   faults: Faults = Faults {},
-}
-
-type Machine {
-  clock: Oscillator,
-  storage: Disk,
-  running: Node? = none,   // The node's memory, which is none while it's down.
-  boots_awaited: Int = 1,  // Crashes may overlap, and the node stays down until the last one ends.
 }
 
 type Job =
@@ -69,8 +62,7 @@ pub fn run<E>(plan: Plan, report: fn(Event) fails E) -> Traffic {
 fn Cluster.new(plan: Plan) -> Cluster {
   var clock_rng = Stream.clocks.rng(plan.seed), machines = List<Machine>(), jobs = Agenda.new<Job>()
   for index in 0..plan.nodes {
-    clock = Oscillator { booted_at: 0, error: clock_rng.between(-plan.drift, plan.drift) }
-    machines.push(Machine { clock, storage: Disk.new() })
+    machines.push(Machine.new(clock_rng.between(-plan.drift, plan.drift)))
     jobs.add(0, :boot(index))
   }
 
@@ -116,11 +108,7 @@ fn Cluster.perform(edit self, job: Job) -> Event? {
 }
 
 fn Cluster.boot(edit self, index: Int) -> Event? {
-  edit machine = @machines[index]
-  machine.boots_awaited -= 1
-  if machine.boots_awaited > 0 { return none }
-  machine.clock.booted_at = @now
-  machine.running = Node.boot(@plan.config)
+  if not @machines[index].boot(@plan.config, @now) { return none }
   @set_alarm(index)
   @event(index, :booted(@machines[index].clock.error), before: :down)
 }
@@ -128,8 +116,7 @@ fn Cluster.boot(edit self, index: Int) -> Event? {
 // Messages that are on their way stay in the network, and may reach the node's next life.
 fn Cluster.crash(edit self, index: Int) -> Event? {
   before = @status(index)
-  @machines[index].boots_awaited += 1
-  @machines[index].running = none
+  @machines[index].crash()
   if before is :down { none } else { @event(index, :crashed, before) }
 }
 
@@ -143,9 +130,7 @@ fn Cluster.crash_at_random(edit self, index: Int) -> Event? {
 
 fn Cluster.wake(edit self, index: Int) -> Event? {
   before = @status(index)
-  edit machine = @machines[index]
-  edit running = machine.running else return none
-  step = running.wake(machine.clock.read(@now), edit machine.storage)
+  step = @machines[index].wake(@now)
   if step is :idle { return none }  // This alarm was set before a crash.
   if step is :polled(id) and not @plan.faults.is_cut_off(index, @now) {
     for server in 0..@plan.config.servers { @send(:deliver_request(index, server, id)) }
@@ -156,11 +141,8 @@ fn Cluster.wake(edit self, index: Int) -> Event? {
 }
 
 fn Cluster.set_alarm(edit self, index: Int) {
-  machine = @machines[index]
-  running = machine.running else panic("only a running node has an alarm")
-
   // The alarm may be due already, if a round closed just as the next should start.
-  @jobs.add(max(machine.clock.reaches(running.alarm()), @now), :wake(index))
+  @jobs.add(max(@machines[index].alarm(), @now), :wake(index))
 }
 
 // A server keeps no state, so it answers a repeated request again, with a new reading.
@@ -174,9 +156,7 @@ fn Cluster.serve(edit self, index: Int, server: Int, id: RoundId) {
 fn Cluster.deliver_reply(edit self, index: Int, reply: Reply) -> Event? {
   if @plan.faults.is_cut_off(index, @now) { return none }
   before = @status(index)
-  edit machine = @machines[index]
-  edit running = machine.running else return none
-  verdict = running.receive(reply, machine.clock.read(@now))
+  verdict = try @machines[index].receive(reply, @now)
   @event(index, :received(reply, verdict), before)
 }
 
@@ -184,11 +164,7 @@ fn Cluster.send(edit self, delivery: Job) {
   for delay in @network.send() { @jobs.add(@now + delay, delivery) }
 }
 
-fn Cluster.status(self, index: Int) -> Status {
-  machine = @machines[index]
-  running = machine.running else return :down
-  :up(running.time(machine.clock.read(@now)))
-}
+fn Cluster.status(self, index: Int) -> Status { @machines[index].status(@now) }
 
 fn Cluster.event(self, index: Int, what: Happening, before: Status) -> Event {
   Event { time: @now, node: index, what, before, after: @status(index) }
