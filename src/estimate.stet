@@ -14,6 +14,13 @@ pub spec fn Reading.is_true_at(self, true_time: Int) -> Bool {
   @time - @margin <= true_time <= @time + @margin
 }
 
+// Says whether it could be `true_now` when a clock that's within the limit reads `now`.
+pub spec fn Estimate.allows(self, true_now: Int, now: Int, limit: Int) -> Bool {
+  any true_then: Int {
+    @span.has(true_then) and drift.keeps_to(limit, now - @as_of, true_now - true_then)
+  }
+}
+
 // The server took its reading at some point in the round trip. Either leg may have had all of the
 // delay, so the reading may be brand new, or as old as the whole trip.
 pub fn of_reading(reading: Reading, sent: Ticks, received: Ticks, limit: drift.Limit) -> Estimate {

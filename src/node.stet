@@ -150,6 +150,15 @@ pub fn Node.wake(edit self, now: Ticks, edit storage: Disk) -> Step {
     (result is :idle | :polled(_)) and @trusted == old @trusted and @is_synced == old @is_synced
   }
 
+  // A new time is right if most servers were right or silent, on any clock that's within the limit.
+  claim every true_now: Int {
+    if result is :agreed(_)
+        and old @open_round is some(closed)
+        and closed.is_mostly_right(true_now, now, @config.drift_limit) {
+      @trusted is some(trusted) and trusted.as_of == now and trusted.span.has(true_now)
+    }
+  }
+
   if now < @alarm() { return :idle }
   closed = @open_round.take() else {
     id = storage.issue_round_id()

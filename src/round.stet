@@ -3,6 +3,7 @@ import ./disk { RoundId }
 import ./drift { Ticks }
 import ./estimate { Estimate, Reading }
 import ./interval { Interval }
+import ./vote
 
 // A server's answer, which echoes the id in the request. `server` counts from 0.
 pub data Reply { round: RoundId, server: Int, reading: Reading }
@@ -59,6 +60,24 @@ pub fn Round.receive(edit self, reply: Reply, now: Ticks, limit: drift.Limit) ->
   verdict
 }
 
+// Says whether most servers are silent, or cast a vote that allows the true time.
+pub spec fn Round.is_mostly_right(self, true_now: Int, now: Int, limit: Int) -> Bool {
+  2 * range_list(0, @votes.size).count(server => @is_right_or_silent(server, true_now, now, limit))
+    > @votes.size
+}
+
+pub spec fn Round.is_right_or_silent(
+  self,
+  server: Int,
+  true_now: Int,
+  now: Int,
+  limit: Int,
+) -> Bool {
+  not (0 <= server < @votes.size
+    and @votes[server] is some(known)
+    and not known.allows(true_now, now, limit))
+}
+
 // The votes arrived at different times, so they're all carried forward to `now` to be compared.
 pub fn Round.votes_at(self, now: Ticks, limit: drift.Limit) -> List<Interval?> {
   claim result.size == @votes.size
@@ -68,6 +87,16 @@ pub fn Round.votes_at(self, now: Ticks, limit: drift.Limit) -> List<Interval?> {
     } else {
       result[server] is none
     }
+  }
+
+  claim every true_now: Int {
+    if @is_mostly_right(true_now, now, limit) { vote.could_have_majority(result, true_now) }
+  } by {
+    vote.backers_carry(
+      result,
+      true_now,
+      server => @is_right_or_silent(server, true_now, now, limit),
+    )
   }
 
   @votes.map(cast => cast?.at(now, limit))

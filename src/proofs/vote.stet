@@ -76,3 +76,15 @@ proof fn contender_has_a_vote(votes: [Interval?], time: Int) {
     counts_overlap(votes, vote => backs(vote, agreed), vote => vote is none or backs(vote, time))
   }
 }
+
+// A count of servers by their numbers carries over to a count of their votes.
+pub proof fn backers_carry(votes: [Interval?], time: Int, is_chosen: fn(Int) -> Bool) {
+  require every server, vote in votes {
+    if is_chosen(server) { vote is none or backs(vote, time) }
+  }
+
+  claim range_list(0, votes.size).count(is_chosen)
+    <= votes.count(vote => vote is none or backs(vote, time))
+
+  if votes.size > 0 { backers_carry(votes[..votes.size - 1], time, is_chosen) }
+}

@@ -78,8 +78,19 @@ pub fn Faults.is_cut_off(self, node: Int, now: Int) -> Bool {
   @cuts.any(window => window.covers(node, now))
 }
 
+// Says whether a lie's window has this server, which counts from 0, at this time.
+pub spec fn Faults.is_lying(self, server: Int, now: Int) -> Bool {
+  any lie in @lies {
+    lie.window.first - 1 <= server < lie.window.last
+      and now >= lie.window.start.micros()
+      and not (lie.window.end is some(end) and now >= end.micros())
+  }
+}
+
 // Returns what a server adds to its reading, or none if it's down. Of several lies, the last wins.
 pub fn Faults.server_offset(self, server: Int, now: Int) -> Int? {
+  claim result is none or result == 0 or @is_lying(server, now)
+
   if @outages.any(window => window.covers(server, now)) { return none }
   lie = @lies.last_where(lie => lie.window.covers(server, now)) else return 0
   lie.offset.micros()

@@ -1,9 +1,14 @@
 // The computer that a node runs on: its clock, its disk, and the node's memory while it's up. Here
 // `now` is always the true time, and the node only sees what the clock makes of it.
+part proofs/machine
+
 import /src/disk { Disk }
+import /src/drift { million }
+import /src/estimate { Estimate }
 import /src/node { Config, Node, Step }
-import /src/round { Reply, Verdict }
+import /src/round { Reply, Round, Verdict }
 import ./events { Status }
+import ./faults { Faults }
 import ./oscillator { Oscillator, RateError }
 
 pub type Machine {
@@ -11,11 +16,81 @@ pub type Machine {
   pub readonly storage: Disk,
   pub readonly running: Node? = none,  // The node's memory, which is none while it's down.
   boots_awaited: Int = 1,  // Crashes may overlap, and the node stays down until the last one ends.
+  pub readonly polled_at: ProofOnly<Int> = proof_only(0),  // The true time of the last poll.
 }
   // Not even a crash makes the disk forget a round, or changes the clock's rate.
   claim every method {
     (old @storage).issued.is_prefix_of(@storage.issued) and @clock.error == old @clock.error
   }
+
+// The true time for which a round takes replies, on the slowest clock that's within the limit.
+pub spec fn longest_round(config: Config) -> Int {
+  config.wait * million / (million - config.drift_limit)
+}
+
+// Says whether the server tells no lie during a round that begins at `start`. It may be down.
+pub spec fn is_honest_in_round(script: Faults, config: Config, server: Int, start: Int) -> Bool {
+  every time: Int {
+    if start <= time <= start + longest_round(config) { not script.is_lying(server, time) }
+  }
+}
+
+pub spec fn honest_servers(script: Faults, config: Config, start: Int) -> Int {
+  range_list(0, config.servers).count(server => is_honest_in_round(script, config, server, start))
+}
+
+// Says whether most servers are honest throughout a round, whenever it begins. They needn't be the
+// same ones each time.
+pub spec fn has_honest_majority(script: Faults, config: Config) -> Bool {
+  every start: Int { 2 * honest_servers(script, config, start) > config.servers }
+}
+
+// Says whether the estimate had the true time, at an instant when the clock read its `as_of`.
+pub spec fn was_right(known: Estimate, clock: Oscillator, now: Int) -> Bool {
+  any then: Int {
+    clock.booted_at <= then <= now and clock.ticks_at(then) == known.as_of and known.span.has(then)
+  }
+}
+
+// Rule 6 of NOTES.md is proved by way of this. A machine that's sound never misses the true time,
+// and nothing that happens to it makes it unsound.
+pub spec fn Machine.is_sound(self, script: Faults, config: Config, now: Int) -> Bool {
+  if not @clock.is_within(config.drift_limit) { return false }
+  running = @running else return true
+  running.config == config
+    and @clock.booted_at <= now
+    and (running.trusted is not some(trusted) or was_right(trusted, @clock, now))
+    and (running.open_round is not some(current) or @is_round_sound(current, script, config, now))
+}
+
+// Says whether the round began at the last poll, and each honest server's vote was right.
+pub spec fn Machine.is_round_sound(
+  self,
+  current: Round,
+  script: Faults,
+  config: Config,
+  now: Int,
+) -> Bool {
+  @clock.booted_at <= @polled_at <= now
+    and @clock.ticks_at(@polled_at) == current.sent
+    and every server, cast in current.votes {
+      if cast is some(known) and is_honest_in_round(script, config, server, @polled_at) {
+        was_right(known, @clock, now)
+      }
+    }
+}
+
+// Says whether a server could have sent this reply by now. It answers a poll from one of the node's
+// lives. If that's the open round's, the reading was taken since, and was either right or a lie.
+pub spec fn Machine.is_genuine(self, reply: Reply, script: Faults, now: Int) -> Bool {
+  if not @storage.issued.has(reply.round) { return false }
+  running = @running else return true
+  current = running.open_round else return true
+  current.id != reply.round or any read_at: Int {
+    @polled_at <= read_at <= now
+      and (reply.reading.is_true_at(read_at) or script.is_lying(reply.server, read_at))
+  }
+}
 
 pub fn Machine.new(error: RateError) -> Machine {
   claim result.clock.error == error and result.running is none
@@ -26,6 +101,9 @@ pub fn Machine.new(error: RateError) -> Machine {
 // Returns false if another crash still keeps the node down.
 pub fn Machine.boot(edit self, config: Config, now: Int) -> Bool {
   claim if result { @status(now) == :up(:unknown) }
+  claim every script: Faults {
+    if (old self).is_sound(script, config, now) { @is_sound(script, config, now) }
+  }
 
   @boots_awaited -= 1
   if @boots_awaited > 0 { return false }
@@ -36,18 +114,46 @@ pub fn Machine.boot(edit self, config: Config, now: Int) -> Bool {
 
 pub fn Machine.crash(edit self) {
   claim @running is none
+  claim every script: Faults, config: Config, now: Int {
+    if (old self).is_sound(script, config, now) { @is_sound(script, config, now) }
+  }
 
   @boots_awaited += 1
   @running = none
 }
 
 pub fn Machine.wake(edit self, now: Int) -> Step {
+  // If most servers were honest, the span that a round's close trusts has the true time.
+  claim every script: Faults, config: Config {
+    if (old self).is_sound(script, config, now) and has_honest_majority(script, config) {
+      @is_sound(script, config, now)
+    }
+  } by {
+    if old @running is some(up) and up.open_round is some(closed) {
+      honest_majority_carries(old self, closed, script, config, now)
+    }
+  }
+
   edit running = @running else return :idle
-  running.wake(@clock.read(now), edit @storage)
+  step = running.wake(@clock.read(now), edit @storage)
+  if step is :polled(_) { @polled_at = proof_only(now) }
+  step
 }
 
 // Returns none if the node is down.
 pub fn Machine.receive(edit self, reply: Reply, now: Int) -> Verdict? {
+  // An honest server's vote is right, however long its reply took and however often it's repeated.
+  claim every script: Faults, config: Config {
+    if (old self).is_sound(script, config, now) and (old self).is_genuine(reply, script, now) {
+      @is_sound(script, config, now)
+    }
+  } by {
+    if old @running is some(up) and up.open_round is some(current) {
+      oscillator.stays_in_limit(@clock, config.drift_limit, @polled_at, now)
+      timely_is_within_round(config, @clock.ticks_at(now) - current.sent, now - @polled_at)
+    }
+  }
+
   edit running = @running else return none
   running.receive(reply, @clock.read(now))
 }
@@ -59,6 +165,16 @@ pub fn Machine.alarm(self) -> Int {
 }
 
 pub fn Machine.status(self, now: Int) -> Status {
+  claim every script: Faults, config: Config {
+    if @is_sound(script, config, now) and result is :up(:synced(span) | :holdover(span)) {
+      span.earliest <= now <= span.latest
+    }
+  } by {
+    if @running is some(up) and up.trusted is some(trusted) {
+      coasting_keeps_the_truth(trusted, @clock, config.drift_limit, now)
+    }
+  }
+
   running = @running else return :down
   :up(running.time(@clock.read(now)))
 }

@@ -28,10 +28,13 @@ pub fn Oscillator.reaches(self, ticks: Ticks) -> Int {
   @booted_at + Int((i128(ticks) * million + rate - 1) / rate)
 }
 
+pub spec fn Oscillator.is_within(self, limit: Int) -> Bool { -limit <= @error <= limit }
+
 // This clock is one that the node's drift allowance covers.
 pub proof fn stays_in_limit(clock: Oscillator, limit: drift.Limit, now: Int, later: Int) {
-  require -limit <= clock.error <= limit, clock.booted_at <= now <= later
-  claim drift.keeps_to(limit, clock.read(later) - clock.read(now), later - now)
+  require clock.is_within(limit), clock.booted_at <= now <= later
+  claim clock.ticks_at(now) <= clock.ticks_at(later)
+  claim drift.keeps_to(limit, clock.ticks_at(later) - clock.ticks_at(now), later - now)
 }
 
 test "a fast clock gains, and a slow one loses" {
