@@ -21,6 +21,8 @@ pub fn Network.new(conditions: Conditions, take rng: random.Rng) -> Network {
 
 // Returns the delay of each copy of a message that will arrive.
 pub fn Network.send(edit self) -> List<Int> {
+  claim every delay in result { delay >= 0 }
+
   @traffic.sent += 1
   if @happens(@conditions.loss) {
     @traffic.lost += 1
