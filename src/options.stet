@@ -58,9 +58,10 @@ pub Options is cli.Cli {
 }
 
 pub fn Options.plan(self) -> Plan {
-  // The nodes get the numbers that the user gave.
+  // The rules are applied to the numbers that the user gave.
   claim result.config.wait == @wait.micros() and result.config.poll_every == @poll.micros()
   claim result.config.servers == @servers and result.config.drift_limit == @drift_limit
+  claim result.drift == @drift and result.faults.lies == @lie
 
   Plan {
     seed: @seed,

@@ -1,4 +1,6 @@
 // Runs nodes against simulated servers. True time starts at 0, and jumps from one job to the next.
+part proofs/cluster
+
 import random
 import /src/disk { RoundId }
 import /src/drift
@@ -20,6 +22,20 @@ pub data Plan {
   margin: Margin,      // The widest that a server claims.
   conditions: Conditions,
   faults: Faults = Faults {},
+} where duration > 0
+
+// The conditions of rule 6 in NOTES.md. Losses, delays, repeats, crashes, cuts and outages are
+// free.
+pub spec fn Plan.is_fair(self) -> Bool {
+  @drift <= @config.drift_limit and machine.has_honest_majority(@faults, @config)
+}
+
+// The plain case, which also shows that `is_fair` doesn't ask for too much.
+pub proof fn a_minority_of_liars_is_fair(plan: Plan) {
+  require plan.drift <= plan.config.drift_limit
+  require plan.config.servers
+    < 2 * range_list(0, plan.config.servers).count(server => plan.faults.never_lies(server))
+  claim plan.is_fair()
 }
 
 type Job =
@@ -39,6 +55,14 @@ type Cluster {
   jobs: Agenda<Job>,
   now: Int = 0,
 }
+  claim @now <= @plan.duration and every entry in @jobs.pending() { entry.time >= @now }
+  claim if @plan.is_fair() {
+    every entry in @jobs.pending() { entry.item.is_genuine(@machines, @plan.faults, @now) }
+  }
+  claim if @plan.is_fair() {
+    every each in @machines { each.is_sound(@plan.faults, @plan.config, @now) }
+  }
+  claim every method { identical(@plan, old @plan) }
 
 // Each source of chance has its own stream, so that changing the network keeps the same clocks.
 type Stream = clocks | network | servers | crashes
@@ -47,19 +71,28 @@ fn Stream.rng(self, seed: Int) -> random.Rng { random.stream(seed, Int(self)) }
 
 // Passes each event to `report` as it happens, so a long run takes no more memory than a short one.
 pub fn run<E>(plan: Plan, report: fn(Event) fails E) -> Traffic {
+  // In a fair run, no node's interval misses the true time, just before an event or just after.
+  claim before announce(event, _) { not plan.is_fair() or not event.is_wrong() }
+
   var cluster = Cluster.new(plan)
   cluster.schedule_crashes()
-  while cluster.jobs.next_before(plan.duration) is some(entry) {
-    cluster.now = entry.time
-    if cluster.perform(entry.item) is some(event) { report(event) }
+  while cluster.advance() is some(job) {
+    if cluster.perform(job) is some(event) { announce(event, report) }
   }
 
-  cluster.now = plan.duration
-  for index in 0..plan.nodes { report(cluster.event(index, :ended, cluster.status(index))) }
+  for index in 0..plan.nodes {
+    announce(cluster.event(index, :ended, cluster.status(index)), report)
+  }
+
   cluster.network.traffic
 }
 
+// Call `report` only through this, or the claim on `run` won't see the call.
+fn announce<E>(event: Event, report: fn(Event) fails E) { report(event) }
+
 fn Cluster.new(plan: Plan) -> Cluster {
+  claim identical(result.plan, plan) and result.now == 0
+
   var clock_rng = Stream.clocks.rng(plan.seed), machines = List<Machine>(), jobs = Agenda.new<Job>()
   for index in 0..plan.nodes {
     machines.push(Machine.new(clock_rng.between(-plan.drift, plan.drift)))
@@ -77,6 +110,8 @@ fn Cluster.new(plan: Plan) -> Cluster {
 }
 
 fn Cluster.schedule_crashes(edit self) {
+  proved require @now == 0
+
   for window in @plan.faults.crashes {
     for index in window.first - 1..window.last {
       @jobs.add(window.start.micros(), :crash(index))
@@ -88,12 +123,28 @@ fn Cluster.schedule_crashes(edit self) {
 }
 
 fn Cluster.schedule_random_crash(edit self, index: Int, up_since: Int) {
+  proved require up_since >= @now
+
   crashes = @plan.faults.random_crashes else return
   uptime = @crash_rng.between(1, 2 * crashes.mean_uptime - 1)
   @jobs.add(up_since + uptime, :crash_at_random(index))
 }
 
+// Moves the time on to the next job and returns it, or else to the end of the run.
+fn Cluster.advance(edit self) -> Job? {
+  claim if result is some(job) { @may_do(job) }
+
+  next = @jobs.next_before(@plan.duration)
+  later = next?.time else @plan.duration
+  proof time_passes(@machines, @plan, @now, later)
+  @now = later
+  next?.item
+}
+
 fn Cluster.perform(edit self, job: Job) -> Event? {
+  proved require @may_do(job)
+  claim @is_right(result)
+
   match job {
     :boot(index) => @boot(index)
     :crash(index) => @crash(index)
@@ -108,6 +159,8 @@ fn Cluster.perform(edit self, job: Job) -> Event? {
 }
 
 fn Cluster.boot(edit self, index: Int) -> Event? {
+  claim @is_right(result)
+
   if not @machines[index].boot(@plan.config, @now) { return none }
   @set_alarm(index)
   @event(index, :booted(@machines[index].clock.error), before: :down)
@@ -115,12 +168,16 @@ fn Cluster.boot(edit self, index: Int) -> Event? {
 
 // Messages that are on their way stay in the network, and may reach the node's next life.
 fn Cluster.crash(edit self, index: Int) -> Event? {
+  claim @is_right(result)
+
   before = @status(index)
   @machines[index].crash()
   if before is :down { none } else { @event(index, :crashed, before) }
 }
 
 fn Cluster.crash_at_random(edit self, index: Int) -> Event? {
+  claim @is_right(result)
+
   crashes = @plan.faults.random_crashes else panic("random crashes weren't asked for")
   back_at = @now + @crash_rng.between(0, crashes.longest_downtime)
   @jobs.add(back_at, :boot(index))
@@ -129,6 +186,8 @@ fn Cluster.crash_at_random(edit self, index: Int) -> Event? {
 }
 
 fn Cluster.wake(edit self, index: Int) -> Event? {
+  claim @is_right(result)
+
   before = @status(index)
   step = @machines[index].wake(@now)
   if step is :idle { return none }  // This alarm was set before a crash.
@@ -147,13 +206,19 @@ fn Cluster.set_alarm(edit self, index: Int) {
 
 // A server keeps no state, so it answers a repeated request again, with a new reading.
 fn Cluster.serve(edit self, index: Int, server: Int, id: RoundId) {
+  proved require @may_do(:deliver_request(index, server, id))
+
   offset = @plan.faults.server_offset(server, @now) else return
   margin = @server_rng.between(@plan.margin / 2, @plan.margin)
   reading = Reading { time: @now + offset + @server_rng.between(-margin, margin), margin }
+  prove reading.is_true_at(@now) or @plan.faults.is_lying(server, @now)
   @send(:deliver_reply(index, Reply { round: id, server, reading }))
 }
 
 fn Cluster.deliver_reply(edit self, index: Int, reply: Reply) -> Event? {
+  proved require @may_do(:deliver_reply(index, reply))
+  claim @is_right(result)
+
   if @plan.faults.is_cut_off(index, @now) { return none }
   before = @status(index)
   verdict = try @machines[index].receive(reply, @now)
@@ -161,10 +226,16 @@ fn Cluster.deliver_reply(edit self, index: Int, reply: Reply) -> Event? {
 }
 
 fn Cluster.send(edit self, delivery: Job) {
+  proved require @may_do(delivery)
+
   for delay in @network.send() { @jobs.add(@now + delay, delivery) }
 }
 
-fn Cluster.status(self, index: Int) -> Status { @machines[index].status(@now) }
+fn Cluster.status(self, index: Int) -> Status {
+  claim if @plan.is_fair() { not result.is_wrong_at(@now) }
+
+  @machines[index].status(@now)
+}
 
 fn Cluster.event(self, index: Int, what: Happening, before: Status) -> Event {
   Event { time: @now, node: index, what, before, after: @status(index) }

@@ -26,6 +26,10 @@ pub fn Status.span(self) -> Interval? {
 }
 
 pub fn Status.is_wrong_at(self, true_time: Int) -> Bool {
+  claim result
+    == (self is :up(:synced(span) | :holdover(span))
+      and (true_time < span.earliest or true_time > span.latest))
+
   @span() is some(span) and not span.has(true_time)
 }
 

@@ -87,6 +87,10 @@ pub spec fn Faults.is_lying(self, server: Int, now: Int) -> Bool {
   }
 }
 
+pub spec fn Faults.never_lies(self, server: Int) -> Bool {
+  every lie in @lies { not (lie.window.first - 1 <= server < lie.window.last) }
+}
+
 // Returns what a server adds to its reading, or none if it's down. Of several lies, the last wins.
 pub fn Faults.server_offset(self, server: Int, now: Int) -> Int? {
   claim result is none or result == 0 or @is_lying(server, now)

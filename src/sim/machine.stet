@@ -22,6 +22,12 @@ pub type Machine {
   claim every method {
     (old @storage).issued.is_prefix_of(@storage.issued) and @clock.error == old @clock.error
   }
+  // A reply that's on its way can never pass for an answer to a later poll, even after a restart.
+  claim every method {
+    every reply: Reply, script: Faults, time: Int {
+      if (old self).is_genuine(reply, script, time) { @is_genuine(reply, script, time) }
+    }
+  }
 
 // The true time for which a round takes replies, on the slowest clock that's within the limit.
 pub spec fn longest_round(config: Config) -> Int {
@@ -123,6 +129,10 @@ pub fn Machine.crash(edit self) {
 }
 
 pub fn Machine.wake(edit self, now: Int) -> Step {
+  claim if result is :polled(id) {
+    @storage.issued.has(id) and not (old @storage).issued.has(id)
+  }
+
   // If most servers were honest, the span that a round's close trusts has the true time.
   claim every script: Faults, config: Config {
     if (old self).is_sound(script, config, now) and has_honest_majority(script, config) {

@@ -1,0 +1,34 @@
+// What stays true of a cluster from one job to the next, so that no node is ever wrong.
+part of cluster
+
+// A message in flight comes from a poll that its node really made.
+spec fn Job.is_genuine(self, machines: [Machine], script: Faults, now: Int) -> Bool {
+  match self {
+    :deliver_request(index, _, id) =>
+      0 <= index < machines.size and machines[index].storage.issued.has(id)
+    :deliver_reply(index, reply) =>
+      0 <= index < machines.size and machines[index].is_genuine(reply, script, now)
+    :boot(_) | :crash(_) | :crash_at_random(_) | :wake(_) => true
+  }
+}
+
+spec fn Cluster.may_do(self, job: Job) -> Bool {
+  not @plan.is_fair() or job.is_genuine(@machines, @plan.faults, @now)
+}
+
+spec fn Cluster.is_right(self, outcome: Event?) -> Bool {
+  not (@plan.is_fair() and outcome is some(event) and event.is_wrong())
+}
+
+proof fn time_passes(machines: [Machine], plan: Plan, now: Int, later: Int) {
+  require now <= later
+  claim every each in machines {
+    if each.is_sound(plan.faults, plan.config, now) {
+      each.is_sound(plan.faults, plan.config, later)
+    }
+  }
+
+  claim every job: Job {
+    if job.is_genuine(machines, plan.faults, now) { job.is_genuine(machines, plan.faults, later) }
+  }
+}
