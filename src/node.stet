@@ -154,8 +154,16 @@ pub fn Node.wake(edit self, now: Ticks, edit storage: Disk) -> Step {
   claim every true_now: Int {
     if result is :agreed(_)
         and old @open_round is some(closed)
-        and closed.is_mostly_right(true_now, now, @config.drift_limit) {
+        and closed.most_are_right_or_silent(true_now, now, @config.drift_limit) {
       @trusted is some(trusted) and trusted.as_of == now and trusted.span.has(true_now)
+    }
+  }
+
+  // A round doesn't fail if most servers were right.
+  claim every true_now: Int {
+    if old @open_round is some(closed)
+        and closed.most_are_right(true_now, now, @config.drift_limit) {
+      result is :idle | :agreed(_)
     }
   }
 

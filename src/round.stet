@@ -60,22 +60,27 @@ pub fn Round.receive(edit self, reply: Reply, now: Ticks, limit: drift.Limit) ->
   verdict
 }
 
-// Says whether most servers are silent, or cast a vote that allows the true time.
-pub spec fn Round.is_mostly_right(self, true_now: Int, now: Int, limit: Int) -> Bool {
-  2 * range_list(0, @votes.size).count(server => @is_right_or_silent(server, true_now, now, limit))
-    > @votes.size
+pub spec fn Round.has_voted(self, server: Int) -> Bool {
+  0 <= server < @votes.size and @votes[server] is not none
 }
 
-pub spec fn Round.is_right_or_silent(
-  self,
-  server: Int,
-  true_now: Int,
-  now: Int,
-  limit: Int,
-) -> Bool {
-  not (0 <= server < @votes.size
-    and @votes[server] is some(known)
-    and not known.allows(true_now, now, limit))
+// Says whether the server cast a vote that rules out its being `true_now` when the clock reads
+// `now`.
+pub spec fn Round.is_wrong(self, server: Int, true_now: Int, now: Int, limit: Int) -> Bool {
+  @has_voted(server) and @votes[server] is some(known) and not known.allows(true_now, now, limit)
+}
+
+pub spec fn Round.most_are_right_or_silent(self, true_now: Int, now: Int, limit: Int) -> Bool {
+  servers = range_list(0, @votes.size)
+  2 * servers.count(server => not @is_wrong(server, true_now, now, limit)) > @votes.size
+}
+
+pub spec fn Round.most_are_right(self, true_now: Int, now: Int, limit: Int) -> Bool {
+  right = range_list(0, @votes.size).count(server => {
+    @has_voted(server) and not @is_wrong(server, true_now, now, limit)
+  })
+
+  2 * right > @votes.size
 }
 
 // The votes arrived at different times, so they're all carried forward to `now` to be compared.
@@ -89,14 +94,21 @@ pub fn Round.votes_at(self, now: Ticks, limit: drift.Limit) -> List<Interval?> {
     }
   }
 
+  // Carrying the votes forward loses the true time none of its backers.
   claim every true_now: Int {
-    if @is_mostly_right(true_now, now, limit) { vote.could_have_majority(result, true_now) }
+    if @most_are_right_or_silent(true_now, now, limit) {
+      vote.could_have_majority(result, true_now)
+    }
   } by {
-    vote.backers_carry(
-      result,
-      true_now,
-      server => @is_right_or_silent(server, true_now, now, limit),
-    )
+    vote.count_by_server(result, true_now, server => not @is_wrong(server, true_now, now, limit))
+  }
+
+  claim every true_now: Int {
+    if @most_are_right(true_now, now, limit) { vote.has_majority(result, true_now) }
+  } by {
+    vote.count_by_server(result, true_now, server => {
+      @has_voted(server) and not @is_wrong(server, true_now, now, limit)
+    })
   }
 
   @votes.map(cast => cast?.at(now, limit))

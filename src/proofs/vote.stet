@@ -78,13 +78,15 @@ proof fn contender_has_a_vote(votes: [Interval?], time: Int) {
 }
 
 // A count of servers by their numbers carries over to a count of their votes.
-pub proof fn backers_carry(votes: [Interval?], time: Int, is_chosen: fn(Int) -> Bool) {
+pub proof fn count_by_server(votes: [Interval?], time: Int, is_chosen: fn(Int) -> Bool) {
   require every server, vote in votes {
     if is_chosen(server) { vote is none or backs(vote, time) }
   }
 
-  claim range_list(0, votes.size).count(is_chosen)
-    <= votes.count(vote => vote is none or backs(vote, time))
+  spec chosen = range_list(0, votes.size).count(is_chosen)
+  claim chosen <= votes.count(vote => vote is none or backs(vote, time))
+  claim chosen <= votes.count(vote => backs(vote, time))
+    or any server, vote in votes { is_chosen(server) and vote is none }
 
-  if votes.size > 0 { backers_carry(votes[..votes.size - 1], time, is_chosen) }
+  if votes.size > 0 { count_by_server(votes[..votes.size - 1], time, is_chosen) }
 }

@@ -86,12 +86,23 @@ pub spec fn Machine.is_round_sound(
     }
 }
 
+pub spec fn Machine.open_round(self) -> Round? { @running?.open_round }
+
+// Says whether most servers are honest in the open round, and have voted in it.
+pub spec fn Machine.has_honest_quorum(self, script: Faults, config: Config) -> Bool {
+  current = @open_round() else return false
+  voters = range_list(0, config.servers).count(server => {
+    current.has_voted(server) and is_honest_in_round(script, config, server, @polled_at)
+  })
+
+  2 * voters > config.servers
+}
+
 // Says whether a server could have sent this reply by now. It answers a poll from one of the node's
 // lives. If that's the open round's, the reading was taken since, and was either right or a lie.
 pub spec fn Machine.is_genuine(self, reply: Reply, script: Faults, now: Int) -> Bool {
   if not @storage.issued.has(reply.round) { return false }
-  running = @running else return true
-  current = running.open_round else return true
+  current = @open_round() else return true
   current.id != reply.round or any read_at: Int {
     @polled_at <= read_at <= now
       and (reply.reading.is_true_at(read_at) or script.is_lying(reply.server, read_at))
@@ -139,9 +150,16 @@ pub fn Machine.wake(edit self, now: Int) -> Step {
       @is_sound(script, config, now)
     }
   } by {
-    if old @running is some(up) and up.open_round is some(closed) {
-      honest_majority_carries(old self, closed, script, config, now)
+    honest_majority_carries(old self, script, config, now)
+  }
+
+  // A node can't stay right by never agreeing. Votes from a majority that's honest always do it.
+  claim every script: Faults, config: Config {
+    if (old self).is_sound(script, config, now) and (old self).has_honest_quorum(script, config) {
+      result is :idle | :agreed(_)
     }
+  } by {
+    honest_quorum_carries(old self, script, config, now)
   }
 
   edit running = @running else return :idle
@@ -158,7 +176,7 @@ pub fn Machine.receive(edit self, reply: Reply, now: Int) -> Verdict? {
       @is_sound(script, config, now)
     }
   } by {
-    if old @running is some(up) and up.open_round is some(current) {
+    if (old self).open_round() is some(current) {
       oscillator.stays_in_limit(@clock, config.drift_limit, @polled_at, now)
       timely_is_within_round(config, @clock.ticks_at(now) - current.sent, now - @polled_at)
     }

@@ -25,32 +25,49 @@ proof fn timely_is_within_round(config: Config, ticks: Int, elapsed: Int) {
   claim if ticks < config.wait { elapsed <= longest_round(config) }
 }
 
-// Each honest server is silent or allows the true time, and those are the majority.
-proof fn honest_majority_carries(
+proof fn honest_votes_are_right(
   machine: Machine,
   closed: Round,
   script: Faults,
   config: Config,
   now: Int,
 ) {
-  require machine.clock.is_within(config.drift_limit), closed.votes.size == config.servers
-  require machine.is_round_sound(closed, script, config, now), has_honest_majority(script, config)
-  claim closed.is_mostly_right(now, machine.clock.ticks_at(now), config.drift_limit)
-
-  ticks = machine.clock.ticks_at(now)
-  prove every server, cast in closed.votes {
-    if cast is some(known) and is_honest_in_round(script, config, server, machine.polled_at) {
-      known.allows(now, ticks, config.drift_limit)
+  require machine.clock.is_within(config.drift_limit)
+  require machine.is_round_sound(closed, script, config, now)
+  claim every server in 0..closed.votes.size {
+    if is_honest_in_round(script, config, server, machine.polled_at) {
+      not closed.is_wrong(server, now, machine.clock.ticks_at(now), config.drift_limit)
     }
   } by {
-    if cast is some(known) {
+    if closed.votes[server] is some(known) {
       coasting_keeps_the_truth(known, machine.clock, config.drift_limit, now)
     }
   }
+}
 
-  servers = range_list(0, config.servers)
-  honest = honest_servers(script, config, machine.polled_at)
-  prove 2 * honest > config.servers
-  prove honest
-    <= servers.count(server => closed.is_right_or_silent(server, now, ticks, config.drift_limit))
+// There are at least as many servers that aren't wrong as there are honest ones.
+proof fn honest_majority_carries(machine: Machine, script: Faults, config: Config, now: Int) {
+  require machine.is_sound(script, config, now), has_honest_majority(script, config)
+  claim if machine.open_round() is some(closed) {
+    closed.most_are_right_or_silent(now, machine.clock.ticks_at(now), config.drift_limit)
+  }
+
+  if machine.open_round() is some(closed) {
+    ticks = machine.clock.ticks_at(now)
+    honest = honest_servers(script, config, machine.polled_at)
+    honest_votes_are_right(machine, closed, script, config, now)
+    prove 2 * honest > config.servers
+    prove honest <= range_list(0, config.servers)
+      .count(server => { not closed.is_wrong(server, now, ticks, config.drift_limit) })
+  }
+}
+
+proof fn honest_quorum_carries(machine: Machine, script: Faults, config: Config, now: Int) {
+  require machine.is_sound(script, config, now), machine.has_honest_quorum(script, config)
+  claim machine.open_round() is some(closed)
+    and closed.most_are_right(now, machine.clock.ticks_at(now), config.drift_limit)
+
+  if machine.open_round() is some(closed) {
+    honest_votes_are_right(machine, closed, script, config, now)
+  }
 }
