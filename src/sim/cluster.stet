@@ -72,7 +72,11 @@ fn Stream.rng(self, seed: Int) -> random.Rng { random.stream(seed, Int(self)) }
 // Passes each event to `report` as it happens, so a long run takes no more memory than a short one.
 pub fn run<E>(plan: Plan, report: fn(Event) fails E) -> Traffic {
   // In a fair run, no node's interval misses the true time, just before an event or just after.
-  claim before announce(event, _) { not plan.is_fair() or not event.is_wrong() }
+  claim before announce(event, _) {
+    if plan.is_fair() {
+      not event.before.is_wrong_at(event.time) and not event.after.is_wrong_at(event.time)
+    }
+  }
 
   var cluster = Cluster.new(plan)
   cluster.schedule_crashes()
