@@ -8,7 +8,8 @@
 4. In holdover, a node's claimed uncertainty never shrinks.
 5. A node with no trusted interval says that the time is unknown.
 6. A node never claims an interval that misses the true time, so long as most of its servers are
-   honest and its clock stays within the drift limit.
+   honest and its clock stays within the drift limit. A server that lies at any time in a round
+   isn't honest for that round.
 
 ## Other rules
 - A node polls as soon as it boots, and then every `--poll` by its own clock, with no retries.
