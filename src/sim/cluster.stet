@@ -24,8 +24,7 @@ pub data Plan {
   faults: Faults = Faults {},
 } where duration > 0
 
-// The conditions of rule 6 in NOTES.md. Losses, delays, repeats, crashes, cuts and outages are
-// free.
+// The conditions of rule 6 in NOTES.md. They ask nothing of the network, crashes or outages.
 pub spec fn Plan.is_fair(self) -> Bool {
   @drift <= @config.drift_limit and machine.has_honest_majority(@faults, @config)
 }
@@ -55,7 +54,9 @@ type Cluster {
   jobs: Agenda<Job>,
   now: Int = 0,
 }
+  // Time never runs backward.
   claim @now <= @plan.duration and every entry in @jobs.pending() { entry.time >= @now }
+  // These two carry rule 6 from one job to the next.
   claim if @plan.is_fair() {
     every entry in @jobs.pending() { entry.item.is_genuine(@machines, @plan.faults, @now) }
   }
@@ -140,7 +141,6 @@ fn Cluster.advance(edit self) -> Job? {
 
   next = @jobs.next_before(@plan.duration)
   later = next?.time else @plan.duration
-  proof time_passes(@machines, @plan, @now, later)
   @now = later
   next?.item
 }

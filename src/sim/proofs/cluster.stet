@@ -19,16 +19,3 @@ spec fn Cluster.may_do(self, job: Job) -> Bool {
 spec fn Cluster.is_right(self, outcome: Event?) -> Bool {
   not (@plan.is_fair() and outcome is some(event) and event.is_wrong())
 }
-
-proof fn time_passes(machines: [Machine], plan: Plan, now: Int, later: Int) {
-  require now <= later
-  claim every each in machines {
-    if each.is_sound(plan.faults, plan.config, now) {
-      each.is_sound(plan.faults, plan.config, later)
-    }
-  }
-
-  claim every job: Job {
-    if job.is_genuine(machines, plan.faults, now) { job.is_genuine(machines, plan.faults, later) }
-  }
-}

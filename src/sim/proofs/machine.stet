@@ -9,14 +9,6 @@ proof fn coasting_keeps_the_truth(
 ) {
   require clock.is_within(limit), was_right(known, clock, now)
   claim known.allows(now, clock.ticks_at(now), limit)
-
-  prove every then: Int {
-    if clock.booted_at <= then <= now {
-      drift.keeps_to(limit, clock.ticks_at(now) - clock.ticks_at(then), now - then)
-    }
-  } by {
-    oscillator.stays_in_limit(clock, limit, then, now)
-  }
 }
 
 // A reply that's in time by the node's clock comes within the longest round, by the true time.
@@ -39,6 +31,7 @@ proof fn honest_votes_are_right(
       not closed.is_wrong(server, now, machine.clock.ticks_at(now), config.drift_limit)
     }
   } by {
+    // The vote was right when it arrived, and has only coasted since.
     if closed.votes[server] is some(known) {
       coasting_keeps_the_truth(known, machine.clock, config.drift_limit, now)
     }
@@ -53,12 +46,9 @@ proof fn honest_majority_carries(machine: Machine, script: Faults, config: Confi
   }
 
   if machine.open_round() is some(closed) {
-    ticks = machine.clock.ticks_at(now)
     honest = honest_servers(script, config, machine.polled_at)
     honest_votes_are_right(machine, closed, script, config, now)
     prove 2 * honest > config.servers
-    prove honest <= range_list(0, config.servers)
-      .count(server => { not closed.is_wrong(server, now, ticks, config.drift_limit) })
   }
 }
 
