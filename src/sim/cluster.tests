@@ -1,6 +1,7 @@
 import /src/round { Verdict }
 import ./faults { Lie, RandomCrashes, Window }
 import ./model
+import ./plans { add_liars, add_passing_lies, events_of, harsh_plan, scripted_plan }
 import ./script
 
 const second = 1_000_000
@@ -13,12 +14,6 @@ const calm = Plan {
   drift: 0,
   margin: 5000,
   conditions: Conditions { loss: 0.0, repeat: 0.0, late: 0.0, delay: 40_000, late_delay: 0 },
-}
-
-fn events_of(plan: Plan) -> List<Event> {
-  var seen = List<Event>()
-  _ = run(plan, event => seen.push(event))
-  seen
 }
 
 fn count_replies(seen: [Event], verdict: Verdict) -> Int {
@@ -198,40 +193,6 @@ test "servers that all disagree leave the time unknown" {
   expect seen.all(event => event.after == :up(:unknown))
 }
 
-// Draws a harsh plan with clocks in the limit. Some take only microseconds, where rounding and ties
-// matter most.
-fn harsh_plan(edit rng: random.Rng) -> Plan {
-  unit = [1, 7, 1000, second][rng.below(4)]
-  drift_limit = [0, 1, 200, 100_000, 500_000][rng.below(5)]
-  wait = rng.between(1, 10) * unit
-  Plan {
-    seed: rng.below(1_000_000),
-    duration: 300 * unit,
-    nodes: rng.between(1, 3),
-    config: Config {
-      servers: rng.between(1, 6),
-      drift_limit,
-      poll_every: wait + rng.below(5) * unit,
-      wait,
-    },
-    drift: drift_limit,
-    margin: rng.below(3) * unit,
-    conditions: Conditions {
-      loss: F64(rng.below(4) * 10),
-      repeat: F64(rng.below(3) * 30),
-      late: F64(rng.below(3) * 15),
-      delay: rng.below(4) * unit,
-      late_delay: 40 * unit,
-    },
-    faults: Faults {
-      random_crashes: RandomCrashes {
-        mean_uptime: [5, 30, 300][rng.below(3)] * unit,
-        longest_downtime: rng.below(4) * unit,
-      },
-    },
-  }
-}
-
 test "the rules hold, and no node is wrong, through any losses and crashes" (seed: Int) {
   var rng = random.new(seed)
   plan = harsh_plan(edit rng)
@@ -240,19 +201,9 @@ test "the rules hold, and no node is wrong, through any losses and crashes" (see
   expect not is_ever_wrong(seen)
 }
 
-// Makes the first servers lie by about a round trip, so that they often overlap the honest ones.
-fn Plan.add_liars(edit self, liars: Int, edit rng: random.Rng) {
-  reach = 2 * (@margin + @conditions.delay) + 2
-  shared_offset = rng.between(-reach, reach)
-  for number in 1..=liars {
-    offset = if rng.chance(0.7) { shared_offset } else { rng.between(-reach, reach) }
-    @faults.lies.push(Lie { window: Window { first: number, last: number }, offset: offset * 1us })
-  }
-}
-
 test "a minority of liars never makes a node wrong" (seed: Int) {
   var rng = random.new(seed), plan = harsh_plan(edit rng)
-  plan.add_liars((plan.config.servers - 1) / 2, edit rng)
+  add_liars(edit plan, (plan.config.servers - 1) / 2, edit rng)
   seen = events_of(plan)
   check_rules(plan, seen)
   expect not is_ever_wrong(seen)
@@ -260,49 +211,14 @@ test "a minority of liars never makes a node wrong" (seed: Int) {
 
 test "the other rules hold even if every server lies and the clocks break the limit" (seed: Int) {
   var rng = random.new(seed), plan = harsh_plan(edit rng)
-  plan.add_liars(plan.config.servers, edit rng)
+  add_liars(edit plan, plan.config.servers, edit rng)
   plan.drift = 500_000
   check_rules(plan, events_of(plan))
 }
 
-// Draws up to three windows, which may be empty, overlap or never end. Their edges are multiples of
-// `step`, so that they often tie with each other, and with polls and deadlines.
-fn draw_windows(members: Int, duration: Int, edit rng: random.Rng) -> List<Window> {
-  step = duration / [6, 300][rng.below(2)]
-  var windows = List<Window>()
-  for _ in 0..rng.below(4) {
-    first = rng.between(1, members)
-    start = rng.below(duration / step) * step * 1us
-    end = start + rng.between(0, duration / step / 2) * step * 1us
-    last = rng.between(first, members)
-    windows.push(Window { first, last, start, end: if rng.chance(0.9) { end } else { none } })
-  }
-
-  windows
-}
-
-// Draws a harsh plan with crashes, cuts and outages that come and go.
-fn scripted_plan(edit rng: random.Rng) -> Plan {
-  var plan = harsh_plan(edit rng)
-  if rng.chance(0.5) { plan.faults.random_crashes = none }
-  plan.faults.crashes = draw_windows(plan.nodes, plan.duration, edit rng)
-  plan.faults.cuts = draw_windows(plan.nodes, plan.duration, edit rng)
-  plan.faults.outages = draw_windows(plan.config.servers, plan.duration, edit rng)
-  plan
-}
-
-// Gives some of the first servers lies that start and stop part way through the run.
-fn Plan.add_passing_lies(edit self, liars: Int, edit rng: random.Rng) {
-  if liars == 0 { return }
-  reach = (2 * (@margin + @conditions.delay) + 2) * [1, 20][rng.below(2)]
-  for stretch in draw_windows(liars, @duration, edit rng) {
-    @faults.lies.push(Lie { window: stretch, offset: rng.between(-reach, reach) * 1us })
-  }
-}
-
 test "no script makes a node wrong, if only a minority ever lies" (seed: Int) {
   var rng = random.new(seed), plan = scripted_plan(edit rng)
-  plan.add_passing_lies((plan.config.servers - 1) / 2, edit rng)
+  add_passing_lies(edit plan, (plan.config.servers - 1) / 2, edit rng)
   seen = events_of(plan)
   check_rules(plan, seen)
   expect not is_ever_wrong(seen)
@@ -310,7 +226,7 @@ test "no script makes a node wrong, if only a minority ever lies" (seed: Int) {
 
 test "the other rules hold through any script, and a fooled node recovers" (seed: Int) {
   var rng = random.new(seed), plan = scripted_plan(edit rng)
-  plan.add_passing_lies(plan.config.servers, edit rng)
+  add_passing_lies(edit plan, plan.config.servers, edit rng)
   if rng.chance(0.25) { plan.drift = 500_000 }
   check_rules(plan, events_of(plan))
 }
@@ -319,6 +235,6 @@ test "on a reliable network, a round only fails for a scripted fault" (seed: Int
   var rng = random.new(seed), plan = scripted_plan(edit rng)
   delay = (plan.config.wait - 1) / 3
   plan.conditions = Conditions { ..plan.conditions, loss: 0.0, late: 0.0, delay }
-  plan.add_passing_lies(plan.config.servers, edit rng)
+  add_passing_lies(edit plan, plan.config.servers, edit rng)
   check_rules(plan, events_of(plan))
 }
