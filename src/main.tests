@@ -57,6 +57,18 @@ test "each fault option has its effect" with scenarios {
   })
 }
 
+test "the timeline shows when a node goes wrong or comes right between polls" with scenarios {
+  with_tool(() => {
+    // There's one round, and then the interval widens by 1ms a second at each end.
+    coasting = "--servers 1 --poll 2m --drift-limit 1000"
+    expect timeline_with("{coasting} --lie 1=30.5ms") == "?" + "!".repeat(30) + "=".repeat(29)
+
+    // This clock gains 2ms a second, so its interval catches the true time up and then passes it.
+    expect timeline_with("{coasting} --drift 5000 --lie 1=-30ms")
+      == "!".repeat(10) + "=".repeat(19) + "!".repeat(31)
+  })
+}
+
 test "the log's columns line up with ten nodes" with scenarios {
   with_tool(() => {
     log = run_command("--nodes 10 --duration 1ms").stdout
