@@ -1,4 +1,8 @@
+import random
 import /src/interval { Interval }
+import /src/sim/cluster { Plan }
+import /src/sim/model
+import /src/sim/plans
 
 fn synced(earliest: Int, latest: Int) -> Status { :up(:synced(Interval { earliest, latest })) }
 
@@ -38,4 +42,69 @@ test "a miss is drawn where it was seen, and between two sightings" {
     (80, wrong, wrong),
     (600, right, right),
   ]) == "==!==!!!!" + "=".repeat(51)
+}
+
+// Clocks count whole microseconds, so an interval's end strays this far from a straight line.
+const rounding = 3
+
+// What the model of a node says of one column: its worst state, and the most by which its interval
+// missed the true time. That's negative if it had room to spare.
+data Truth { state: Int = 0, miss: Int? = none }
+
+const states = ["=", "~", "?", "x"]
+
+fn Truth.see(edit self, status: Status, time: Int) {
+  @state = max(@state, match status {
+    :up(:synced(_)) => 0
+    :up(:holdover(_)) => 1
+    :up(:unknown) => 2
+    :down => 3
+  })
+
+  span = status.span() else return
+  miss = max(span.earliest - time, time - span.latest)
+  @miss = max(miss, @miss else miss)
+}
+
+// Asks the model at both ends of each part of a column that lies between two events.
+fn true_columns(plan: Plan, own: [Event]) -> List<Truth> {
+  width = plan.duration / 60
+  nodes = model.replay(plan.config, own)
+  var truths = List.filled(60, Truth {})
+  for at in 1..own.size {
+    var start = own[at - 1].time
+    while start < own[at].time {
+      end = min((start / width + 1) * width, own[at].time)
+      for time in [start, end] {
+        truths[start / width].see(nodes[at - 1]?.status(time) else :down, time)
+      }
+
+      start = end
+    }
+  }
+
+  truths
+}
+
+test "each column shows the worst that was true of the node in it" (seed: Int) {
+  var rng = random.new(seed)
+  plan = plans.misled_plan(edit rng)
+  seen = plans.events_of(plan)
+  var timeline = Timeline.new(plan.nodes, plan.duration)
+  for event in seen { timeline.add(event) }
+  for node in 0..plan.nodes {
+    own = seen.filter(event => event.node == node)
+    row = timeline.text().lines()[node + 1].last_bytes(60)
+    expect row.contains("!") == own.any(event => event.is_wrong())
+    for column, truth in true_columns(plan, own) {
+      symbol = row[column..column + 1]
+      if symbol == "!" {
+        // A miss may last no time at all, if the node crashes just as it agrees.
+        expect (truth.miss is some(miss) and miss > -rounding)
+          or own.any(event => event.is_wrong() and event.time * 60 / plan.duration == column)
+      } else {
+        expect symbol == states[truth.state] and (truth.miss else 0) <= rounding
+      }
+    }
+  }
 }

@@ -12,7 +12,7 @@ const million = 1_000_000
 // The time was from `low` to `high` when the node's clock read `ticks`.
 data Belief { low: Int, high: Int, ticks: Int }
 
-type Model {
+pub type Model {
   config: Config,
   booted_at: Int,
   clock_error: Int,
@@ -35,6 +35,22 @@ pub fn check_run(config: Config, seen: [Event]) {
     if event.what is :crashed { _ = running.swap_remove(event.node) }
     expect event.after == (running.get(event.node)?.status(event.time) else :down)
   }
+}
+
+// Takes one node's events, and returns the node as each leaves it, with none while it's down.
+pub fn replay(config: Config, own: [Event]) -> List<Model?> {
+  var running: Model? = none, states = List<Model?>()
+  for event in own {
+    if event.what is :booted(clock_error) {
+      running = Model { config, booted_at: event.time, clock_error }
+    }
+
+    if edit running is some(model) { model.follow(event) }
+    if event.what is :crashed { running = none }
+    states.push(running)
+  }
+
+  states
 }
 
 fn Model.follow(edit self, event: Event) {
@@ -108,7 +124,7 @@ fn Model.carry(self, belief: Belief, now: Int) -> Interval {
   Interval { earliest: belief.low + ticks - doubt, latest: belief.high + ticks + doubt }
 }
 
-fn Model.status(self, time: Int) -> Status {
+pub fn Model.status(self, time: Int) -> Status {
   trusted = @trusted else return :up(:unknown)
   span = @carry(trusted, @clock(time))
   :up(if @is_synced { :synced(span) } else { :holdover(span) })

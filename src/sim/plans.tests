@@ -95,3 +95,13 @@ pub fn add_passing_lies(edit plan: Plan, liars: Int, edit rng: random.Rng) {
     plan.faults.lies.push(Lie { window: stretch, offset: rng.between(-reach, reach) * 1us })
   }
 }
+
+// Draws a plan whose nodes are often wrong, and may coast for long between polls.
+pub fn misled_plan(edit rng: random.Rng) -> Plan {
+  var plan = scripted_plan(edit rng)
+  add_passing_lies(edit plan, plan.config.servers, edit rng)
+  if rng.chance(0.5) { add_liars(edit plan, plan.config.servers, edit rng) }
+  if rng.chance(0.5) { plan.drift = min(3 * plan.drift + 50, 500_000) }
+  plan.config.poll_every *= [1, 5, 20][rng.below(3)]
+  plan
+}
