@@ -32,16 +32,24 @@ test "a run that's shorter than the chart still fills it" {
     == "x".repeat(30) + "?".repeat(30)
 }
 
-test "a miss is drawn where it was seen, and between two sightings" {
-  right = synced(0, 600)
-  wrong = synced(700, 800)
+test "a miss is drawn from when the interval leaves the true time until it comes back" {
+  // This interval falls behind at 55, is replaced at 100, and is ahead from 200 until 255.
   expect drawn(600, [
-    (0, :down, right),
-    (30, wrong, right),
-    (50, right, wrong),
-    (80, wrong, wrong),
-    (600, right, right),
-  ]) == "==!==!!!!" + "=".repeat(51)
+    (0, :down, synced(-55, 55)),
+    (100, synced(-55, 55), synced(100, 200)),
+    (200, synced(100, 200), synced(255, 600)),
+    (600, synced(255, 600), synced(255, 600)),
+  ]) == "=====!!!!!==========!!!!!!" + "=".repeat(34)
+}
+
+test "a miss is drawn even if it's seen for only an instant" {
+  expect drawn(600, [
+    (0, :down, synced(0, 29)),
+    (30, synced(0, 29), synced(0, 600)),
+    (50, synced(0, 600), synced(700, 800)),
+    (50, synced(700, 800), :down),
+    (600, :down, :down),
+  ]) == "==!==!" + "x".repeat(54)
 }
 
 // Clocks count whole microseconds, so an interval's end strays this far from a straight line.
