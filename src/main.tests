@@ -69,6 +69,14 @@ test "the timeline shows when a node goes wrong or comes right between polls" wi
   })
 }
 
+test "the log keeps the microseconds of an interval that's under a millisecond" with scenarios {
+  with_tool(() => {
+    // The round closes at 0.9995s, and the node is right to within about 0.2ms.
+    log = run_command("{exact} --servers 1 --wait 999.5ms --duration 2s").stdout
+    expect log.lines()[1].contains("synced   0:00:00.999501 ±0.204ms")
+  })
+}
+
 test "the log's columns line up with ten nodes" with scenarios {
   with_tool(() => {
     log = run_command("--nodes 10 --duration 1ms").stdout
