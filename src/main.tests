@@ -10,11 +10,11 @@ test "the log has each change of state, and --verbose has the rest" with scenari
   with_tool(() => {
     expect run_command("{exact} --servers 1 --duration 20s") == CommandResult {
       stdout: """
-        0:00:00.000  node 1  unknown                          booted, with a clock 0 ppm fast
-        0:00:01.000  node 1  synced   0:00:01.000 ±0.205ms    majority: 1 of 1 replied
-        0:00:20.000  node 1  synced   0:00:20.000 ±0.805ms    end of the run
+        0:00:00.000000  node 1  unknown                             booted, with a clock 0 ppm fast
+        0:00:01.000000  node 1  synced   0:00:01.000001 ±0.205ms    majority: 1 of 1 replied
+        0:00:20.000000  node 1  synced   0:00:20.000001 ±0.805ms    end of the run
 
-              0:00:00.000                                      0:00:20.000
+              0:00:00.000000                                0:00:20.000000
            1  ???=========================================================
               = synced   ~ holdover   ? unknown   x down   ! wrong
 
@@ -28,8 +28,9 @@ test "the log has each change of state, and --verbose has the rest" with scenari
     }
 
     expect run_command("{exact} --servers 1 --duration 2s -v").stdout.lines()[1..3] == [
-      "0:00:00.000  node 1  unknown                          began round 1",
-      "0:00:00.000  node 1  unknown                          server 1's reply to round 1: counted",
+      "0:00:00.000000  node 1  unknown                             began round 1",
+      "0:00:00.000000  node 1  unknown                             "
+        + "server 1's reply to round 1: counted",
     ]
   })
 }
@@ -53,7 +54,7 @@ test "each fault option has its effect" with scenarios {
       == "?====================~~~~xxxxx???????????==================="
     expect timeline_with("--crash-every 1us --downtime 876000h") == "x".repeat(60)
     expect run_command("{exact} --crash 1@5s..").stdout.lines()[2]
-      == "0:00:05.000  node 1  down                             crashed"
+      == "0:00:05.000000  node 1  down                                crashed"
   })
 }
 

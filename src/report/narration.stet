@@ -23,7 +23,7 @@ pub fn line(event: Event, plan: Plan) -> Text {
 
   time = units.time_text(event.time)
   number = "{event.node + 1}".pad_start("{plan.nodes}".size)
-  status = status_text(event.after).pad_end(31)
+  status = status_text(event.after).pad_end(34)
   "{time}  node {number}  {status}  {happening_text(event.what, plan.config.servers)}{warning}"
 }
 

@@ -46,5 +46,5 @@ test "the verdict names the first miss, even if that event mends it" {
   summary.see(5000, :woke(:agreed(3)), synced(0, 4999), synced(0, 5000))
   summary.see(9000, :ended, synced(9001, 9500), synced(9001, 9500))
   expect summary.verdict()
-    == "WRONG: node 1's interval missed the true time, first seen at 0:00:00.005."
+    == "WRONG: node 1's interval missed the true time, first seen at 0:00:00.005000."
 }

@@ -1,16 +1,16 @@
 // Writes microseconds for people to read.
 import /src/interval { Interval }
 
-// Writes a time since the start of the run, to the millisecond below.
+// Writes a time since the start of the run. It's exact, since an interval may be much narrower than
+// a millisecond.
 pub fn time_text(time: Int) -> Text {
-  ms = time.floor_div(1000)
-  if ms < 0 { "-{clock_face(-ms)}" } else { clock_face(ms) }
+  if time < 0 { "-{clock_face(-time)}" } else { clock_face(time) }
 }
 
-fn clock_face(ms: Int) -> Text {
-  seconds = ms / 1000
+fn clock_face(micros: Int) -> Text {
+  seconds = micros / 1_000_000
   minute = (seconds / 60 % 60).zero_pad(2)
-  "{seconds / 3600}:{minute}:{(seconds % 60).zero_pad(2)}.{(ms % 1000).zero_pad(3)}"
+  "{seconds / 3600}:{minute}:{(seconds % 60).zero_pad(2)}.{(micros % 1_000_000).zero_pad(6)}"
 }
 
 // Writes half of an interval's width. It rounds up, so as never to look surer than the node is.
@@ -30,10 +30,10 @@ pub fn span_text(span: Interval) -> Text {
 }
 
 test time_text {
-  0               => "0:00:00.000"
-  3_723_004_999   => "1:02:03.004"
-  360_000_000_000 => "100:00:00.000"
-  -1              => "-0:00:00.001"
+  0               => "0:00:00.000000"
+  3_723_004_999   => "1:02:03.004999"
+  360_000_000_000 => "100:00:00.000000"
+  -1              => "-0:00:00.000001"
 }
 
 test uncertainty_text {
@@ -43,4 +43,4 @@ test uncertainty_text {
   2_000_001 => "±1.001s"
 }
 
-expect span_text(Interval { earliest: -1000, latest: 5000 }) == "0:00:00.002 ±3.000ms"
+expect span_text(Interval { earliest: -1000, latest: 5000 }) == "0:00:00.002000 ±3.000ms"
