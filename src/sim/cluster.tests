@@ -147,6 +147,15 @@ test "a node stays down until the last of its crashes ends, and then starts a ne
   expect seen.all(event => event.node == 0 or event.after != :down)
 }
 
+test "a node stays down when one crash begins as another ends, whichever is given first" {
+  windows = [window("1@10s..20s"), window("1@20s..30s")]
+  first = each(0, 1)
+  plan = Plan { ..calm, faults: Faults { crashes: [windows[first], windows[1 - first]] } }
+  seen = events_of(plan)
+  expect times_of(seen, what => what is :crashed) == [10]
+  expect times_of(seen, what => what is :booted(_)) == [0, 30]
+}
+
 test "random crashes come at about the rate that was asked for" {
   random_crashes = RandomCrashes { mean_uptime: second / 2, longest_downtime: 0 }
   seen = events_of(Plan { ..calm, faults: Faults { random_crashes } })
