@@ -44,6 +44,11 @@ pub fn check_run(plan: Plan, seen: [Event]) {
     expect own.first()?.time == 0 and own.last()?.time == plan.duration
     for at in 1..own.size {
       check_downtime(plan.faults, own[at - 1], until: own[at].time)
+
+      // It doesn't restart during a scripted crash, even for an instant.
+      if own[at].what is :booted(_) {
+        expect not any_applies(plan.faults.crashes, node, own[at].time)
+      }
     }
 
     check_rounds(plan, own)
