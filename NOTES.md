@@ -30,7 +30,10 @@
   show what then goes wrong.
 - An honest server claims a margin from half of `--margin` to all of it, and is right to within
   that. It answers a repeated request again, with a new reading.
-- A fault's window includes its start and not its end. A node stays down until all of its
-  overlapping crashes end. An outage beats a lie, and of overlapping lies the last one given wins.
+- A fault's window includes its start and not its end. An outage beats a lie, and of overlapping
+  lies the last one given wins.
+- Crashes that overlap or touch count as one, and the node stays down until all of them end. A crash
+  that ends as it starts restarts the node at once. Every node boots at time 0, even if a crash then
+  takes it straight down.
 - A node that's cut off neither sends nor receives, but requests that it had already sent go on. The
   count of lost messages is only those that `--loss` dropped.

@@ -117,11 +117,14 @@ fn Cluster.new(plan: Plan) -> Cluster {
 fn Cluster.schedule_crashes(edit self) {
   proved require @now == 0
 
+  // Ties keep this order, so a node stays down when one crash begins just as another ends.
   for window in @plan.faults.crashes {
-    for index in window.first - 1..window.last {
-      @jobs.add(window.start.micros(), :crash(index))
-      if window.end is some(end) { @jobs.add(end.micros(), :boot(index)) }
-    }
+    for index in window.first - 1..window.last { @jobs.add(window.start.micros(), :crash(index)) }
+  }
+
+  for window in @plan.faults.crashes {
+    end = window.end else continue
+    for index in window.first - 1..window.last { @jobs.add(end.micros(), :boot(index)) }
   }
 
   for index in 0..@plan.nodes { @schedule_random_crash(index, up_since: 0) }
