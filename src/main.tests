@@ -87,7 +87,7 @@ test "the log's columns line up with ten nodes" with scenarios {
 
 test "a run in which a node is wrong says so, and exits with 1" with scenarios {
   with_tool(() => {
-    result = run_command("--drift 100000")
+    result = run_command("--drift 100000 {each("", "-q", "-v")}")
     expect result.exit_code == 1 and result.stdout.contains("WRONG")
   })
 }

@@ -44,3 +44,25 @@ test "a line reads back as the true time, and an interval that covers the node's
     expect read_time(words[0]) == event.time
   }
 }
+
+fn misses(status: Status, time: Int) -> Bool {
+  status.span() is some(span) and (time < span.earliest or span.latest < time)
+}
+
+test "a line warns just when the node missed, and the short log hides no such round" (seed: Int) {
+  var rng = random.new(seed)
+  plan = plans.misled_plan(edit rng)
+  for event in plans.events_of(plan) {
+    text = line(event, plan)
+    was_wrong = misses(event.before, event.time)
+    is_wrong = misses(event.after, event.time)
+    expect text.ends_with("  WRONG") == is_wrong
+    expect text.ends_with("  WRONG until now") == (was_wrong and not is_wrong)
+    if event.what is not :woke(:polled(_)) | :received(_, _) and (was_wrong or is_wrong) {
+      expect is_notable(event)
+    }
+  }
+}
+
+expect happening_text(:booted(-7), 5) == "booted, with a clock 7 ppm slow"
+expect happening_text(:booted(7), 5) == "booted, with a clock 7 ppm fast"
