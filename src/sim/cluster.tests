@@ -162,6 +162,40 @@ test "random crashes come at about the rate that was asked for" {
   expect 100 < times_of(seen, what => what is :crashed).size < 140
 }
 
+fn distinct_sorted(numbers: [Int]) -> List<Int> { Set.of(numbers).keys().sorted() }
+
+// A world that was kinder than its options say would make every other test pass too easily.
+test "clocks, readings and random downtimes take every value that's allowed, and no other" {
+  plan = Plan {
+    ..calm,
+    nodes: 50,
+    drift: 2,
+    margin: 2,
+    conditions: Conditions { ..calm.conditions, delay: 0 },
+    faults: Faults {
+      random_crashes: RandomCrashes { mean_uptime: 9 * second, longest_downtime: 2 },
+    },
+  }
+
+  var rates = List<Int>(), errors = List<Int>(), downtimes = List<Int>()
+  var crashed_at = Map<Int, Int>()
+  for event in events_of(plan) {
+    match event.what {
+      :crashed => crashed_at[event.node] = event.time
+      :booted(rate) => {
+        rates.push(rate)
+        if crashed_at.get(event.node) is some(time) { downtimes.push(event.time - time) }
+      }
+      :received(reply, _) => errors.push(reply.reading.time - event.time)
+      :woke(_) | :ended => {}
+    }
+  }
+
+  expect distinct_sorted(rates) == [-2, -1, 0, 1, 2]
+  expect distinct_sorted(errors) == [-2, -1, 0, 1, 2]
+  expect distinct_sorted(downtimes) == [0, 1, 2]
+}
+
 test "a node holds over while it's cut off, or most servers are down" {
   faults =
     each(Faults { cuts: [window("1@15s..45s")] }, Faults { outages: [window("2-3@15s..45s")] })
