@@ -1,5 +1,17 @@
 # Notes
 
+## Open questions
+- Should a node refuse a majority that contradicts the interval it already trusts? Today it accepts
+  one, and its time can step backward, as at the end of `--lie 3-5@3m..5m=+2s`. Refusing would
+  resist a passing lie, but a node that had once been fooled could then stay wrong.
+- Is it acceptable that liars who take turns within one round count together? With
+  `--servers 3 --loss 0 --lie 1@..20ms=2s --lie 2@20ms..1s=2s` a node is fooled, though only one
+  server lies at any instant. The node can't tell that from two liars, so rule 6 counts by rounds.
+- Should the verdict look between a node's events? Today it names the first event at which a miss
+  was seen, which with a long `--poll` can be long after the timeline shows it beginning. Outside
+  rule 6's conditions, it can also overlook a miss of a few microseconds that rounding causes
+  between two events. Looking between them would take a search of each stretch.
+
 ## Rules that must always hold
 1. A server gets one vote per round, however often its reply is repeated.
 2. A stale reply gets no vote, even after the node restarts.

@@ -70,7 +70,7 @@ type Stream = clocks | network | servers | crashes
 
 fn Stream.rng(self, seed: Int) -> random.Rng { random.stream(seed, Int(self)) }
 
-// Passes each event to `report` as it happens, so a long run takes no more memory than a short one.
+// Passes each event to `report` as it happens, and keeps only the jobs that are still to come.
 pub fn run<E>(plan: Plan, report: fn(Event) fails E) -> Traffic {
   // In a fair run, no node's interval misses the true time, just before an event or just after.
   claim before announce(event, _) {
