@@ -1,16 +1,7 @@
 # Notes
 
 ## Open questions
-- Should a node refuse a majority that contradicts the interval it already trusts? Today it accepts
-  one, and its time can step backward, as at the end of `--lie 3-5@3m..5m=+2s`. Refusing would
-  resist a passing lie, but a node that had once been fooled could then stay wrong.
-- Is it acceptable that liars who take turns within one round count together? With
-  `--servers 3 --loss 0 --lie 1@..20ms=2s --lie 2@20ms..1s=2s` a node is fooled, though only one
-  server lies at any instant. The node can't tell that from two liars, so rule 6 counts by rounds.
-- Should the verdict look between a node's events? Today it names the first event at which a miss
-  was seen, which with a long `--poll` can be long after the timeline shows it beginning. Outside
-  rule 6's conditions, it can also overlook a miss of a few microseconds that rounding causes
-  between two events. Looking between them would take a search of each stretch.
+None.
 
 ## Rules that must always hold
 1. A server gets one vote per round, however often its reply is repeated.
@@ -20,8 +11,14 @@
 4. In holdover, a node's claimed uncertainty never shrinks.
 5. A node with no trusted interval says that the time is unknown.
 6. A node never claims an interval that misses the true time, so long as most of its servers are
-   honest and its clock stays within the drift limit. A server that lies at any time in a round
-   isn't honest for that round.
+   honest in every round and its clock stays within the drift limit. Nor does it then refuse or
+   step, whatever `--patience` is. A server that lies at any time in a round isn't honest for that
+   round, so liars who take turns within one count together.
+7. With `--patience`, closing a round never has a node allow a time that its interval had just ruled
+   out, except at a logged step. So between steps and crashes, the earliest time that it allows
+   never goes back.
+8. With `--patience N`, a node never steps until it has refused N offers since it last accepted one.
+9. `--patience` changes no poll, message or crash. A seed gives the same ones either way.
 
 ## Other rules
 - A node polls as soon as it boots, and then every `--poll` by its own clock, with no retries.
@@ -32,10 +29,30 @@
   So the span is wider after a round with losses, and rule 6 needs that. Say that the time is 2, an
   honest server says 0 to 10, a liar says 8 to 20, and the other honest reply is lost. The bare
   overlap, 8 to 10, is wrong, and the node trusts 0 to 20.
-- A newly agreed interval replaces the old one, even if it's wider or the two don't overlap. So a
-  node's time can step backward, and it recovers from a lying majority at the next honest one.
-- A synced node's interval widens between rounds too. Holdover begins when a round fails, and has no
-  time limit.
+- Without `--patience`, a newly agreed interval replaces the old one, even if it's wider or the two
+  don't overlap. So a node's time can go backward, and it recovers from a lying majority at the next
+  honest one.
+- With `--patience N`, that interval is only an *offer*. It's compared as the node would claim it
+  when the round closes, with the microsecond or two that a clock's reading adds to each end.
+  - A node with no interval takes the offer.
+  - If the offer and the node's interval share even one instant, the node is synced, and claims just
+    the shared part. Each end goes on widening as it would have in the interval that it came from,
+    or in the offer if they tie.
+  - Otherwise the node refuses the offer, keeps its interval and is in holdover. If it has already
+    refused N since it last accepted one, it steps instead: it takes the whole offer, and is synced.
+  - Each node counts its own refusals. Sharing, stepping and crashing clear the count, and a round
+    without a majority leaves it alone.
+- N is a whole number from 0 up. Like any option's number, it has to fit in 64 bits.
+- The short log has every refusal and step, with the gap between the two intervals' nearest ends, in
+  seconds to six decimals. A step counts as agreed, and a refusal only as closed. The `Disputes:`
+  line is printed just when `--patience` is given.
+- `typical` is the mean uncertainty just after a round closes, over all the rounds that leave the
+  node with an interval. Only the mean is rounded, and upward.
+- `wrong` is the share of the run in which the node's interval missed, as the timeline finds it. A
+  miss that lasts no time is drawn, but adds nothing to the share.
+- The verdict looks only at events, so its "first seen" can be long after a miss began.
+- A synced node's interval widens between rounds too. Holdover begins when a round fails or its
+  offer is refused, and has no time limit.
 - A crash loses the trusted interval, since a node can't tell how long it was down. Only its count
   of rounds is saved.
 - A node's clock has one steady error for the whole run. `--drift` may be above `--drift-limit`, to
