@@ -18,8 +18,8 @@ test "the log has each change of state, and --verbose has the rest" with scenari
            1  ???=========================================================
               = synced   ~ holdover   ? unknown   x down   ! wrong
 
-        node  synced  holdover  unknown  down  crashes  agreed  votes  repeated  stale    widest
-           1   95.0%      0.0%     5.0%  0.0%        0     2/2      2         0      0  ±3.405ms
+        node  synced  holdover  unknown  down  crashes  agreed  votes  repeated  stale    widest   typical
+           1   95.0%      0.0%     5.0%  0.0%        0     2/2      2         0      0  ±3.405ms  ±0.205ms
 
         Messages: 4 sent, 0 lost, 0 repeated, 0 held up.
         No node claimed an interval that missed the true time.

@@ -1,6 +1,6 @@
 // Adds a run's events up into a table with a row for each node, and a verdict.
 import unicode
-import /src/sim/events { Event }
+import /src/sim/events { Event, Status }
 import /src/sim/network { Traffic }
 import ./units
 
@@ -17,6 +17,9 @@ type Tally {
   repeated: Int = 0,
   stale: Int = 0,
   widest: Int? = none,
+  // The widths that closed rounds left the node with. A long holdover's add up to more than an Int.
+  total_width: i128 = 0,
+  widths: Int = 0,
 }
 
 pub type Summary { tallies: List<Tally>, pub readonly first_wrong: Event? = none }
@@ -40,7 +43,7 @@ fn Tally.add(edit self, event: Event) {
 
   // An interval is at its widest just before it's replaced or lost, which is always at an event.
   if event.before.span() is some(span) { @widest = max(span.width(), @widest else 0) }
-  if event.what is :woke(:agreed(_) | :no_majority(_)) { @rounds += 1 }
+  if event.what is :woke(:agreed(_) | :no_majority(_)) { @add_round(event.after) }
   match event.what {
     :crashed => @crashes += 1
     :woke(:agreed(_)) => @agreed += 1
@@ -52,9 +55,16 @@ fn Tally.add(edit self, event: Event) {
   }
 }
 
+fn Tally.add_round(edit self, after: Status) {
+  @rounds += 1
+  span = after.span() else return
+  @total_width += span.width()
+  @widths += 1
+}
+
 const headings: List<Text> = [
   "node", "synced", "holdover", "unknown", "down", "crashes", "agreed", "votes", "repeated",
-  "stale", "widest",
+  "stale", "widest", "typical",
 ]
 
 fn Tally.row(self, number: Int) -> List<Text> {
@@ -70,7 +80,13 @@ fn Tally.row(self, number: Int) -> List<Text> {
     "{@repeated}",
     "{@stale}",
     @widest.map(width => units.uncertainty_text(width)) else "-",
+    @mean_width().map(width => units.uncertainty_text(width)) else "-",
   ]
+}
+
+// This rounds up, and so does halving it, which comes to the same as rounding just once.
+fn Tally.mean_width(self) -> Int? {
+  if @widths == 0 { none } else { Int((@total_width + @widths - 1) / @widths) }
 }
 
 fn Tally.share(self, time: Int) -> Text { "{(100.0 * F64(time) / F64(@since)).to_fixed(1)}%" }

@@ -2,7 +2,7 @@ import /src/disk { RoundId }
 import /src/estimate { Reading }
 import /src/interval { Interval }
 import /src/round { Reply }
-import /src/sim/events { Happening, Status }
+import /src/sim/events { Happening }
 
 fn synced(earliest: Int, latest: Int) -> Status { :up(:synced(Interval { earliest, latest })) }
 fn holdover(earliest: Int, latest: Int) -> Status { :up(:holdover(Interval { earliest, latest })) }
@@ -32,8 +32,8 @@ test "each stretch of time and each reply goes in its own column" {
   summary.see(800, :crashed, holdover(770, 830), :down)
   summary.see(1000, :ended, :down, :down)
   expect summary.text(Traffic { sent: 9, lost: 3, repeated: 2, late: 1 }) == """
-    node  synced  holdover  unknown   down  crashes  agreed  votes  repeated  stale    widest
-       1   40.0%     30.0%    10.0%  20.0%        1     1/2      4         3      2  ±0.030ms
+    node  synced  holdover  unknown   down  crashes  agreed  votes  repeated  stale    widest   typical
+       1   40.0%     30.0%    10.0%  20.0%        1     1/2      4         3      2  ±0.030ms  ±0.015ms
 
     Messages: 9 sent, 3 lost, 2 repeated, 1 held up.
     No node claimed an interval that missed the true time.
@@ -47,4 +47,30 @@ test "the verdict names the first miss, even if that event mends it" {
   summary.see(9000, :ended, synced(9001, 9500), synced(9001, 9500))
   expect summary.verdict()
     == "WRONG: node 1's interval missed the true time, first seen at 0:00:00.005000."
+}
+
+// Returns what the first node's row has under this heading.
+fn Summary.cell(self, heading: Text) -> Text {
+  @tallies[0].row(1)[headings.find(heading) else panic("there's no such column")]
+}
+
+fn typical_of(widths: [Int]) -> Text {
+  var summary = Summary.new(1)
+  summary.see(1, :woke(:no_majority(0)), :up(:unknown), :up(:unknown))
+  for width in widths {
+    summary.see(1, :woke(:no_majority(0)), holdover(0, width), holdover(0, width))
+  }
+
+  summary.cell("typical")
+}
+
+test "typical rounds only the mean, and leaves out rounds that leave the time unknown" {
+  expect typical_of([]) == "-"
+  expect typical_of([1, 3]) == "±0.001ms"
+  expect typical_of([2, 2, 3]) == "±0.002ms"
+  expect typical_of([2_000_000, 2_000_001]) == "±1.001s"
+}
+
+test "typical is exact when the widths add up to more than 64 bits" {
+  expect typical_of(List.filled(10_000, 6_000_000_000_000_000)) == "±3000000000.000s"
 }
