@@ -18,8 +18,8 @@ test "the log has each change of state, and --verbose has the rest" with scenari
            1  ???=========================================================
               = synced   ~ holdover   ? unknown   x down   ! wrong
 
-        node  synced  holdover  unknown  down  crashes  agreed  votes  repeated  stale    widest   typical
-           1   95.0%      0.0%     5.0%  0.0%        0     2/2      2         0      0  ±3.405ms  ±0.205ms
+        node  synced  holdover  unknown  down  crashes  agreed  votes  repeated  stale    widest   typical  wrong
+           1   95.0%      0.0%     5.0%  0.0%        0     2/2      2         0      0  ±3.405ms  ±0.205ms   0.0%
 
         Messages: 4 sent, 0 lost, 0 repeated, 0 held up.
         No node claimed an interval that missed the true time.
@@ -125,5 +125,49 @@ test "a reader that goes away ends the tool with 141" with scenarios {
     process = start_command("")
     process.close_output()
     expect process.wait_for_exit(1m) == 141
+  })
+}
+
+test "the table counts a miss that begins between polls" with scenarios {
+  with_tool(() => {
+    expect run_command("-q --nodes 1 --drift 5000 --poll 5m") == CommandResult {
+      exit_code: 1,
+      stdout: """
+              0:00:00.000000                                0:10:00.000000
+           1  ?!!!!!!!!!!!!!!!!!!!!!!!!!!!!!!!!!!!!!!!!!!!!!!!!!!!!!!!!!!!
+              = synced   ~ holdover   ? unknown   x down   ! wrong
+
+        node  synced  holdover  unknown  down  crashes  agreed  votes  repeated  stale     widest    typical  wrong
+           1   99.8%      0.0%     0.2%  0.0%        0     3/3     13         1      0  ±84.251ms  ±24.265ms  95.6%
+
+        Messages: 30 sent, 2 lost, 1 repeated, 0 held up.
+        WRONG: node 1's interval missed the true time, first seen at 0:04:59.392533.
+
+        """,
+    }
+  })
+}
+
+test "three servers that collude move every node" with scenarios {
+  with_tool(() => {
+    expect run_command("-q --lie 3-5@3m..5m=+2s") == CommandResult {
+      exit_code: 1,
+      stdout: """
+              0:00:00.000000                                0:10:00.000000
+           1  ?==================!!!!!!!!!!!!=============================
+           2  ?==================~~~!!!!!!!!!==================~~~~=======
+           3  ?===~~~============~~~!!!!!!!!!=============================
+              = synced   ~ holdover   ? unknown   x down   ! wrong
+
+        node  synced  holdover  unknown  down  crashes  agreed  votes  repeated  stale     widest    typical  wrong
+           1   94.5%      5.3%     0.2%  0.0%        0   36/38    164        19      6  ±45.985ms  ±25.946ms  18.7%
+           2   86.5%     13.3%     0.2%  0.0%        0   33/38    150        14      4  ±44.856ms  ±28.522ms  13.3%
+           3   89.2%     10.7%     0.2%  0.0%        0   34/38    147        11     10  ±45.626ms  ±28.332ms  13.3%
+
+        Messages: 1114 sent, 101 lost, 56 repeated, 20 held up.
+        WRONG: node 1's interval missed the true time, first seen at 0:03:12.992088.
+
+        """,
+    }
   })
 }

@@ -1,15 +1,19 @@
 // Adds a run's events up into a table with a row for each node, and a verdict.
 import unicode
+import /src/interval { Interval }
 import /src/sim/events { Event, Status }
 import /src/sim/network { Traffic }
+import ./stretch { Stretch }
 import ./units
 
 type Tally {
-  since: Int = 0,  // The time of the node's last event.
+  since: Int = 0,          // The time of the node's last event.
+  span: Interval? = none,  // What it claimed just after that.
   synced: Int = 0,
   holdover: Int = 0,
   unknown: Int = 0,
   down: Int = 0,
+  wrong: Int = 0,  // This time is also in `synced` or `holdover`.
   crashes: Int = 0,
   agreed: Int = 0,
   rounds: Int = 0,
@@ -33,7 +37,9 @@ pub fn Summary.add(edit self, event: Event) {
 
 fn Tally.add(edit self, event: Event) {
   elapsed = event.time - @since
+  @wrong += @time_wrong_until(event)
   @since = event.time
+  @span = event.after.span()
   match event.before {
     :up(:synced(_)) => @synced += elapsed
     :up(:holdover(_)) => @holdover += elapsed
@@ -55,6 +61,14 @@ fn Tally.add(edit self, event: Event) {
   }
 }
 
+fn Tally.time_wrong_until(self, event: Event) -> Int {
+  // The timeline stretches an instant's miss so as to draw it, but it's no share of the run.
+  if event.time == @since { return 0 }
+  (some(first), some(last)) = (@span, event.before.span()) else return 0
+  parts = Stretch { start: @since, end: event.time }.missed_parts(first, last)
+  parts.sum(missed => if missed is some(part) { part.end - part.start } else { 0 })
+}
+
 fn Tally.add_round(edit self, after: Status) {
   @rounds += 1
   span = after.span() else return
@@ -64,7 +78,7 @@ fn Tally.add_round(edit self, after: Status) {
 
 const headings: List<Text> = [
   "node", "synced", "holdover", "unknown", "down", "crashes", "agreed", "votes", "repeated",
-  "stale", "widest", "typical",
+  "stale", "widest", "typical", "wrong",
 ]
 
 fn Tally.row(self, number: Int) -> List<Text> {
@@ -81,6 +95,7 @@ fn Tally.row(self, number: Int) -> List<Text> {
     "{@stale}",
     @widest.map(width => units.uncertainty_text(width)) else "-",
     @mean_width().map(width => units.uncertainty_text(width)) else "-",
+    @share(@wrong),
   ]
 }
 

@@ -1,8 +1,10 @@
+import random
 import /src/disk { RoundId }
 import /src/estimate { Reading }
-import /src/interval { Interval }
 import /src/round { Reply }
 import /src/sim/events { Happening }
+import /src/sim/model
+import /src/sim/plans
 
 fn synced(earliest: Int, latest: Int) -> Status { :up(:synced(Interval { earliest, latest })) }
 fn holdover(earliest: Int, latest: Int) -> Status { :up(:holdover(Interval { earliest, latest })) }
@@ -32,8 +34,8 @@ test "each stretch of time and each reply goes in its own column" {
   summary.see(800, :crashed, holdover(770, 830), :down)
   summary.see(1000, :ended, :down, :down)
   expect summary.text(Traffic { sent: 9, lost: 3, repeated: 2, late: 1 }) == """
-    node  synced  holdover  unknown   down  crashes  agreed  votes  repeated  stale    widest   typical
-       1   40.0%     30.0%    10.0%  20.0%        1     1/2      4         3      2  ±0.030ms  ±0.015ms
+    node  synced  holdover  unknown   down  crashes  agreed  votes  repeated  stale    widest   typical  wrong
+       1   40.0%     30.0%    10.0%  20.0%        1     1/2      4         3      2  ±0.030ms  ±0.015ms   0.0%
 
     Messages: 9 sent, 3 lost, 2 repeated, 1 held up.
     No node claimed an interval that missed the true time.
@@ -73,4 +75,43 @@ test "typical rounds only the mean, and leaves out rounds that leave the time un
 
 test "typical is exact when the widths add up to more than 64 bits" {
   expect typical_of(List.filled(10_000, 6_000_000_000_000_000)) == "±3000000000.000s"
+}
+
+test "wrong adds up the time ahead and the time behind, between events too" {
+  // This interval stands still. It's ahead for the first 20, and behind from 51 on.
+  var summary = Summary.new(1)
+  summary.see(0, :woke(:agreed(1)), :up(:unknown), synced(20, 50))
+  summary.see(100, :ended, synced(20, 50), synced(20, 50))
+  expect summary.cell("wrong") == "69.0%" and summary.cell("synced") == "100.0%"
+}
+
+test "events at one instant add nothing to wrong" {
+  var summary = Summary.new(1)
+  summary.see(0, :woke(:agreed(1)), :up(:unknown), synced(20, 50))
+  summary.see(0, :woke(:polled(RoundId(2))), synced(20, 50), synced(20, 50))
+  summary.see(10, :ended, synced(30, 60), synced(30, 60))
+  expect summary.cell("wrong") == "100.0%"
+}
+
+test "wrong is the time for which the model of a node misses" (seed: Int) {
+  // The run has to be short enough to ask the model about every microsecond.
+  var rng = random.new(seed), plan = plans.misled_plan(edit rng)
+  while plan.duration > 3000 { plan = plans.misled_plan(edit rng) }
+  own = plans.events_of(plan).filter(event => event.node == 0)
+  var summary = Summary.new(1)
+  for event in own { summary.add(event) }
+
+  // Rounding leaves it in doubt whether an end that's within 3 microseconds missed.
+  nodes = model.replay(plan.config, own)
+  var surely = 0, maybe = 0
+  for at in 1..own.size {
+    for time in own[at - 1].time..own[at].time {
+      span = nodes[at - 1]?.status(time).span() else continue
+      miss = max(span.earliest - time, time - span.latest)
+      if miss > 3 { surely += 1 }
+      if miss > -3 { maybe += 1 }
+    }
+  }
+
+  expect surely <= summary.tallies[0].wrong <= maybe
 }
