@@ -8,6 +8,7 @@ import ./drift { Ticks }
 import ./estimate { Estimate }
 import ./interval { Interval }
 import ./round { Reply, Round, Verdict }
+import ./trust { Trust }
 import ./vote
 
 pub data Config {
@@ -26,7 +27,7 @@ pub type Step = idle | polled(RoundId) | agreed(replies: Int) | no_majority(repl
 pub type Node {
   pub readonly config: Config,
   pub readonly open_round: Round? = none,
-  pub readonly trusted: Estimate? = none,
+  pub readonly trusted: Trust? = none,
   pub readonly is_synced: Bool = false,  // Whether the last round that closed had a majority.
   next_poll: Ticks = 0,
 }
@@ -65,7 +66,7 @@ pub fn Node.time(self, now: Ticks) -> Answer {
 // The two nodes are one node at two times, with no agreed round between them.
 pub proof fn holdover_never_narrows(before: Node, now: Ticks, after: Node, later: Ticks) {
   require before.config == after.config, before.trusted == after.trusted
-  require before.trusted is some(trusted) and trusted.as_of <= now <= later
+  require before.trusted is some(trusted) and trusted.as_of() <= now <= later
   claim if before.time(now) is :synced(earlier) | :holdover(earlier)
       and after.time(later) is :holdover(span) {
     earlier.width() <= span.width()
@@ -141,9 +142,8 @@ pub fn Node.wake(edit self, now: Ticks, edit storage: Disk) -> Step {
   // A round that's due is closed, and the vote alone decides whether there's a new time.
   claim if old @open_round is some(closed) and now >= closed.deadline {
     @open_round is none and match vote.decide(closed.votes_at(now, @config.drift_limit)) {
-      some(span) => result is :agreed(_)
-        and @is_synced
-        and @trusted == Estimate { span, as_of: now }
+      some(span) =>
+        result is :agreed(_) and @is_synced and @trusted == Trust.of(Estimate { span, as_of: now })
       none => result is :no_majority(_) and not @is_synced and @trusted == old @trusted
     }
   } else {
@@ -155,7 +155,10 @@ pub fn Node.wake(edit self, now: Ticks, edit storage: Disk) -> Step {
     if result is :agreed(_)
         and old @open_round is some(closed)
         and closed.most_are_right_or_silent(true_now, now, @config.drift_limit) {
-      @trusted is some(trusted) and trusted.as_of == now and trusted.span.has(true_now)
+      @trusted is some(trusted)
+        and trusted.late == trusted.early
+        and trusted.early.as_of == now
+        and trusted.early.span.has(true_now)
     }
   }
 
@@ -180,7 +183,7 @@ pub fn Node.wake(edit self, now: Ticks, edit storage: Disk) -> Step {
     return :no_majority(closed.replies())
   }
 
-  @trusted = Estimate { span, as_of: now }
+  @trusted = Trust.of(Estimate { span, as_of: now })
   @is_synced = true
   :agreed(closed.replies())
 }

@@ -65,7 +65,8 @@ pub spec fn Machine.is_sound(self, script: Faults, config: Config, now: Int) -> 
   running = @running else return true
   running.config == config
     and @clock.booted_at <= now
-    and (running.trusted is not some(trusted) or was_right(trusted, @clock, now))
+    and (running.trusted is not some(trusted)
+      or (was_right(trusted.early, @clock, now) and was_right(trusted.late, @clock, now)))
     and (running.open_round is not some(current) or @is_round_sound(current, script, config, now))
 }
 
@@ -199,7 +200,8 @@ pub fn Machine.status(self, now: Int) -> Status {
     }
   } by {
     if @running is some(up) and up.trusted is some(trusted) {
-      coasting_keeps_the_truth(trusted, @clock, config.drift_limit, now)
+      coasting_keeps_the_truth(trusted.early, @clock, config.drift_limit, now)
+      coasting_keeps_the_truth(trusted.late, @clock, config.drift_limit, now)
     }
   }
 

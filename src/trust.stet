@@ -1,0 +1,31 @@
+// The interval that a node trusts. Its two ends may come from different rounds.
+import ./drift { Ticks }
+import ./estimate { Estimate }
+import ./interval { Interval }
+
+// The earliest time is `early`'s, and the latest is `late`'s. Each end keeps its whole estimate, as
+// starting afresh from where it had got to would round its drift up a second time.
+pub data Trust { early: Estimate, late: Estimate }
+
+pub fn Trust.of(whole: Estimate) -> Trust { Trust { early: whole, late: whole } }
+
+// The clock's reading when the newer end was learned.
+pub spec fn Trust.as_of(self) -> Int { max(@early.as_of, @late.as_of) }
+
+// Returns the interval for when the node's clock reads `now`.
+pub fn Trust.at(self, now: Ticks, limit: drift.Limit) -> Interval {
+  claim result.earliest == @early.at(now, limit).earliest
+  claim result.latest == @late.at(now, limit).latest
+
+  Interval { earliest: @early.at(now, limit).earliest, latest: @late.at(now, limit).latest }
+}
+
+// Keeps the tighter of each end, or the offer's if they tie. The two have to share an instant.
+pub fn Trust.narrowed_by(self, offer: Estimate, limit: drift.Limit) -> Trust {
+  own = @at(offer.as_of, limit)
+  offered = offer.at(offer.as_of, limit)
+  Trust {
+    early: if own.earliest > offered.earliest { @early } else { offer },
+    late: if own.latest < offered.latest { @late } else { offer },
+  }
+}
