@@ -10,3 +10,17 @@ pub fn Interval.has(self, time: Int) -> Bool {
 }
 
 pub fn Interval.width(self) -> Int { @latest - @earliest }
+
+// Returns the distance between the nearest ends, which is negative if `other` is the earlier one.
+pub fn Interval.gap_to(self, other: Interval) -> Int {
+  if other.earliest > @latest { return other.earliest - @latest }
+  if other.latest < @earliest { return other.latest - @earliest }
+  0
+}
+
+test "intervals that share even one instant have no gap" {
+  own = Interval { earliest: 10, latest: 20 }
+  for (earliest, latest, gap) in [(0, 9, -1), (0, 10, 0), (0, 30, 0), (20, 30, 0), (23, 30, 3)] {
+    expect own.gap_to(Interval { earliest, latest }) == gap
+  }
+}

@@ -11,24 +11,36 @@ import ./round { Reply, Round, Verdict }
 import ./trust { Trust }
 import ./vote
 
+// How many offers a node refuses before it steps.
+pub type Patience = Int where it >= 0
+
 pub data Config {
   servers: Size,
   drift_limit: drift.Limit,
-  poll_every: Ticks,  // From the start of one round to the start of the next.
-  wait: Ticks,        // How long a round stays open.
+  poll_every: Ticks,           // From the start of one round to the start of the next.
+  wait: Ticks,                 // How long a round stays open.
+  patience: Patience? = none,  // With none, a node takes every offer whole.
 } where 0 < wait <= poll_every
 
 // What a node says when it's asked the time.
 pub type Answer = unknown | synced(Interval) | holdover(Interval)
 
-// What a node did when it was woken. After `polled`, send the id to every server.
-pub type Step = idle | polled(RoundId) | agreed(replies: Int) | no_majority(replies: Int)
+// What a node did when it was woken. After `polled`, send the id to every server. A `gap` is from
+// the node's interval to a majority's offer, and is positive if the offer was the later one.
+pub type Step =
+  | idle
+  | polled(RoundId)
+  | agreed(replies: Int)
+  | no_majority(replies: Int)
+  | refused(replies: Int, gap: Int)
+  | stepped(replies: Int, gap: Int)
 
 pub type Node {
   pub readonly config: Config,
   pub readonly open_round: Round? = none,
   pub readonly trusted: Trust? = none,
-  pub readonly is_synced: Bool = false,  // Whether the last round that closed had a majority.
+  pub readonly is_synced: Bool = false,  // Whether it accepted an offer in the last closed round.
+  pub readonly refusals: Int = 0,  // How many offers it has refused since it last accepted one.
   next_poll: Ticks = 0,
 }
   claim if @open_round is some(current) { current.votes.size == @config.servers }
@@ -37,13 +49,14 @@ pub type Node {
     current.deadline == current.sent + @config.wait
       and @next_poll == current.sent + @config.poll_every
   }
-  // Until a majority agrees again, a node keeps its trusted interval and its drift limit.
+  // Until it accepts another offer, a node keeps its trusted interval and its drift limit.
   claim every method {
     @config == old @config and (@is_synced or @trusted == old @trusted)
   }
 
 pub fn Node.boot(config: Config) -> Node {
   claim result.config == config and result.trusted is none and result.open_round is none
+  claim result.refusals == 0
 
   // Its first poll is due at once.
   claim result.alarm() == 0
@@ -63,7 +76,7 @@ pub fn Node.time(self, now: Ticks) -> Answer {
   if @is_synced { :synced(span) } else { :holdover(span) }
 }
 
-// The two nodes are one node at two times, with no agreed round between them.
+// The two nodes are one node at two times, with no accepted offer between them.
 pub proof fn holdover_never_narrows(before: Node, now: Ticks, after: Node, later: Ticks) {
   require before.config == after.config, before.trusted == after.trusted
   require before.trusted is some(trusted) and trusted.as_of() <= now <= later
@@ -98,7 +111,7 @@ pub fn Node.receive(edit self, reply: Reply, now: Ticks) -> Verdict {
     self == old self
   }
 
-  claim @trusted == old @trusted and @is_synced == old @is_synced
+  claim @knows_the_same_as(old self) and @is_synced == old @is_synced
 
   // No reply can put off the round's close, or the next poll.
   claim @alarm() == (old self).alarm()
@@ -139,26 +152,23 @@ pub fn Node.wake(edit self, now: Ticks, edit storage: Disk) -> Step {
       and every cast in opened.votes { cast is none }
   }
 
-  // A round that's due is closed, and the vote alone decides whether there's a new time.
+  // A round that's due is closed, and the vote alone decides whether there's an offer.
   claim if old @open_round is some(closed) and now >= closed.deadline {
     @open_round is none and match vote.decide(closed.votes_at(now, @config.drift_limit)) {
-      some(span) =>
-        result is :agreed(_) and @is_synced and @trusted == Trust.of(Estimate { span, as_of: now })
-      none => result is :no_majority(_) and not @is_synced and @trusted == old @trusted
+      some(span) => @has_weighed(old self, Estimate { span, as_of: now }, result)
+      none => result is :no_majority(_) and not @is_synced and @knows_the_same_as(old self)
     }
   } else {
-    (result is :idle | :polled(_)) and @trusted == old @trusted and @is_synced == old @is_synced
+    (result is :idle | :polled(_)) and @knows_the_same_as(old self) and @is_synced == old @is_synced
   }
 
-  // A new time is right if most servers were right or silent, on any clock that's within the limit.
+  // An offer is right if most servers were right or silent, on any clock that's within the limit.
   claim every true_now: Int {
-    if result is :agreed(_)
-        and old @open_round is some(closed)
-        and closed.most_are_right_or_silent(true_now, now, @config.drift_limit) {
-      @trusted is some(trusted)
-        and trusted.late == trusted.early
-        and trusted.early.as_of == now
-        and trusted.early.span.has(true_now)
+    if old @open_round is some(closed)
+        and now >= closed.deadline
+        and closed.most_are_right_or_silent(true_now, now, @config.drift_limit)
+        and vote.decide(closed.votes_at(now, @config.drift_limit)) is some(span) {
+      span.has(true_now)
     }
   }
 
@@ -166,7 +176,7 @@ pub fn Node.wake(edit self, now: Ticks, edit storage: Disk) -> Step {
   claim every true_now: Int {
     if old @open_round is some(closed)
         and closed.most_are_right(true_now, now, @config.drift_limit) {
-      result is :idle | :agreed(_)
+      result is not :polled(_) | :no_majority(_)
     }
   }
 
@@ -183,7 +193,64 @@ pub fn Node.wake(edit self, now: Ticks, edit storage: Disk) -> Step {
     return :no_majority(closed.replies())
   }
 
-  @trusted = Trust.of(Estimate { span, as_of: now })
+  @weigh(Estimate { span, as_of: now }, closed.replies())
+}
+
+// Holds a majority's offer against what the node already knows.
+fn Node.weigh(edit self, offer: Estimate, replies: Int) -> Step {
+  (some(patience), some(trusted)) = (@config.patience, @trusted) else {
+    @accept(Trust.of(offer))
+    return :agreed(replies)
+  }
+
+  limit = @config.drift_limit
+  gap = trusted.at(offer.as_of, limit).gap_to(offer.at(offer.as_of, limit))
+  if gap == 0 {
+    @accept(trusted.narrowed_by(offer, limit))
+    :agreed(replies)
+  } else if @refusals < patience {
+    @refusals += 1
+    @is_synced = false
+    :refused(replies, gap)
+  } else {
+    @accept(Trust.of(offer))
+    :stepped(replies, gap)
+  }
+}
+
+fn Node.accept(edit self, trusted: Trust) {
+  @trusted = trusted
   @is_synced = true
-  :agreed(closed.replies())
+  @refusals = 0
+}
+
+spec fn Node.knows_the_same_as(self, before: Node) -> Bool {
+  @trusted == before.trusted and @refusals == before.refusals
+}
+
+// Says whether this is what the rules make of the node `before`, given a majority's offer.
+spec fn Node.has_weighed(self, before: Node, offer: Estimate, step: Step) -> Bool {
+  has_accepted = @is_synced and @refusals == 0
+  (some(patience), some(trusted)) = (@config.patience, before.trusted)
+    else return step is :agreed(_) and has_accepted and @trusted == Trust.of(offer)
+
+  own = trusted.at(offer.as_of, @config.drift_limit)
+  offered = offer.at(offer.as_of, @config.drift_limit)
+  do_share = max(own.earliest, offered.earliest) <= min(own.latest, offered.latest)
+  match step {
+    :agreed(_) =>
+      do_share and has_accepted and @trusted == trusted.narrowed_by(offer, @config.drift_limit)
+    :refused(_, gap) => not do_share
+      and gap == own.gap_to(offered)
+      and before.refusals < patience
+      and not @is_synced
+      and @refusals == before.refusals + 1
+      and @trusted == before.trusted
+    :stepped(_, gap) => not do_share
+      and gap == own.gap_to(offered)
+      and before.refusals >= patience
+      and has_accepted
+      and @trusted == Trust.of(offer)
+    :idle | :polled(_) | :no_majority(_) => false
+  }
 }

@@ -88,3 +88,38 @@ test "a restarted node has no time, and takes no reply to its last life's poll" 
   expect node.wake(100, edit storage) == :no_majority(0)
   expect node.time(100) == :unknown
 }
+
+fn patient_node(patience: Patience) -> Node { Node.boot(Config { ..config, patience }) }
+
+test "a patient node claims just what an offer shares with its interval" {
+  var storage = Disk.new(), node = patient_node(0)
+  expect node.run_round(edit storage, [5000, 5000]) == :agreed(2)
+  expect node.time(1100) == :synced(Interval { earliest: 5964, latest: 6238 })
+
+  // This offer is from 6238 to 6290.
+  expect node.run_round(edit storage, [6163, 6163]) == :agreed(2)
+  expect node.time(1100) == :synced(Interval { earliest: 6238, latest: 6238 })
+}
+
+test "a patient node refuses that many offers, whatever rounds fail between, and then steps" {
+  var storage = Disk.new(), node = patient_node(2)
+  _ = node.run_round(edit storage, [5000, 5000])
+  expect node.run_round(edit storage, [6164, 6164]) == :refused(2, 1)
+  expect node.time(1100) == :holdover(Interval { earliest: 5964, latest: 6238 })
+  expect node.run_round(edit storage, []) == :no_majority(0)
+  expect node.run_round(edit storage, [1000, 1000]) is :refused(2, _)
+  expect node.run_round(edit storage, []) == :no_majority(0)
+  expect node.run_round(edit storage, [1000, 1000]) is :stepped(2, _)
+  expect node.time(5100) == :synced(Interval { earliest: 1075, latest: 1127 })
+}
+
+test "sharing and stepping both give a node its patience back" {
+  var storage = Disk.new(), node = patient_node(1)
+  _ = node.run_round(edit storage, [5000, 5000])
+  expect node.run_round(edit storage, [0, 0]) is :refused(_, _)
+  expect node.run_round(edit storage, [7000, 7000]) == :agreed(2)
+  for _ in 0..2 {
+    expect node.run_round(edit storage, [0, 0]) is :refused(_, _)
+    expect node.run_round(edit storage, [0, 0]) is :stepped(_, _)
+  }
+}

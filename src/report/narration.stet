@@ -7,7 +7,8 @@ import ./units
 pub fn is_notable(event: Event) -> Bool {
   match event.what {
     :woke(:agreed(_)) => event.before is not :up(:synced(_)) or event.is_wrong()
-    :woke(:no_majority(_)) | :booted(_) | :crashed | :ended => true
+    :woke(:no_majority(_) | :refused(_, _) | :stepped(_, _)) => true
+    :booted(_) | :crashed | :ended => true
     :woke(:polled(_)) | :woke(:idle) | :received(_, _) => false
   }
 }
@@ -45,8 +46,16 @@ fn happening_text(what: Happening, servers: Int) -> Text {
     :woke(:polled(id)) => "began round {Int(id)}"
     :woke(:agreed(replies)) => "majority: {replies} of {servers} replied"
     :woke(:no_majority(replies)) => "no majority: {replies} of {servers} replied"
+    :woke(:refused(replies, gap)) =>
+      "refused a majority {gap_text(gap)}: {replies} of {servers} replied"
+    :woke(:stepped(replies, gap)) =>
+      "stepped to a majority {gap_text(gap)}: {replies} of {servers} replied"
     :received(reply, verdict) =>
       "server {reply.server + 1}'s reply to round {Int(reply.round)}: {verdict.name}"
     :ended => "end of the run"
   }
+}
+
+fn gap_text(gap: Int) -> Text {
+  "{units.seconds_text(gap.abs())} {if gap > 0 { "ahead" } else { "behind" }}"
 }

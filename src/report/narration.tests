@@ -66,3 +66,10 @@ test "a line warns just when the node missed, and the short log hides no such ro
 
 expect happening_text(:booted(-7), 5) == "booted, with a clock 7 ppm slow"
 expect happening_text(:booted(7), 5) == "booted, with a clock 7 ppm fast"
+
+test "a gap is always in seconds, with six decimals" {
+  expect happening_text(:woke(:refused(2, 3_600_000_050)), 3)
+    == "refused a majority 3600.000050s ahead: 2 of 3 replied"
+  expect happening_text(:woke(:stepped(1, -1)), 1)
+    == "stepped to a majority 0.000001s behind: 1 of 1 replied"
+}

@@ -49,10 +49,13 @@ fn Tally.add(edit self, event: Event) {
 
   // An interval is at its widest just before it's replaced or lost, which is always at an event.
   if event.before.span() is some(span) { @widest = max(span.width(), @widest else 0) }
-  if event.what is :woke(:agreed(_) | :no_majority(_)) { @add_round(event.after) }
+  if event.what is :woke(:agreed(_) | :no_majority(_) | :refused(_, _) | :stepped(_, _)) {
+    @add_round(event.after)
+  }
+
   match event.what {
     :crashed => @crashes += 1
-    :woke(:agreed(_)) => @agreed += 1
+    :woke(:agreed(_) | :stepped(_, _)) => @agreed += 1
     :received(_, :counted) => @votes += 1
     :received(_, :repeated) => @repeated += 1
     :received(_, :stale) => @stale += 1

@@ -23,6 +23,13 @@ pub fn uncertainty_text(width: Int) -> Text {
   }
 }
 
+// Writes a length of time in seconds, however long or short it is.
+pub fn seconds_text(micros: Int) -> Text {
+  require micros >= 0
+
+  "{micros / 1_000_000}.{(micros % 1_000_000).zero_pad(6)}s"
+}
+
 fn thousandths(count: Int) -> Text { "{count / 1000}.{(count % 1000).zero_pad(3)}" }
 
 pub fn span_text(span: Interval) -> Text {

@@ -57,12 +57,12 @@ fn check_rules(plan: Plan, seen: [Event]) {
           watch.voters.add(reply.server)
         }
       }
-      :woke(:agreed(replies)) => {
+      :woke(:agreed(replies) | :stepped(replies, _)) => {
         expect replies == watch.voters.size and 2 * replies > plan.config.servers
         expect event.after is :up(:synced(_))
         watch.current = none
       }
-      :woke(:no_majority(replies)) => {
+      :woke(:no_majority(replies) | :refused(replies, _)) => {
         expect replies == watch.voters.size and event.after.span() == event.before.span()
         expect event.after is :up(:holdover(_)) | :up(:unknown)
         watch.current = none

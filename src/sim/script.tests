@@ -87,6 +87,7 @@ fn check_rounds(plan: Plan, own: [Event]) {
       // A node is only wrong after a round with too many liars, and the next good round mends it.
       :woke(:agreed(_)) =>
         may_be_wrong = not (is_in_limit and are_most(plan, this_round, told => (told else 0) == 0))
+      :woke(:refused(_, _) | :stepped(_, _)) => expect plan.config.patience is not none
       :woke(:no_majority(_)) => expect not (is_in_limit
         and loses_nothing(plan, event.node, this_round)
         and are_most(plan, this_round, told => told == 0))
