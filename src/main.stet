@@ -23,7 +23,7 @@ fn main() -> u8 {
     })
 
     if not chosen.quiet { print("\n") }
-    print("{chart.text()}\n{totals.text(traffic)}")
+    print("{chart.text()}\n{totals.text(traffic, shows_disputes: chosen.patience is not none)}")
   }) catch e {
     return io.report(3, "clockvote: the output is incomplete: {e}")
   }

@@ -1,7 +1,7 @@
 // The command line, and the plan that it describes.
 import cli
 import ./drift
-import ./node { Config }
+import ./node { Config, Patience }
 import ./sim/cluster { Plan }
 import ./sim/faults { Faults, Length, Lie, RandomCrashes, Window }
 import ./sim/network { Conditions, Percent }
@@ -13,12 +13,14 @@ type Count = Int where 1 <= it <= 1000
 
 // Simulates nodes that find the time by a majority vote of unreliable servers.
 pub data Options {
-  nodes: Count = 3,  // how many nodes keep time
-  servers: Count = 5,  // how many servers each node polls
+  nodes: Count = 3,        // how many nodes keep time
+  servers: Count = 5,      // how many servers each node polls
   duration: Period = 10m,  // how much time to simulate
-  seed: Int = 1,  // the same seed and options give the same run
-  poll: Period = 16s,  // how often a node starts a round
-  wait: Period = 1s,  // how long a round stays open
+  seed: Int = 1,           // the same seed and options give the same run
+  poll: Period = 16s,      // how often a node starts a round
+  wait: Period = 1s,       // how long a round stays open
+  // have a node keep what it knows, and refuse N majorities that contradict it
+  patience: Patience?,
   drift_limit: drift.Limit = 200,  // the drift that nodes allow for, in parts per million
   drift: drift.Limit = 100,  // the most that a clock really drifts
   margin: Length = 5ms,  // the widest error margin that a server claims
@@ -44,6 +46,7 @@ pub data Options {
     lie.all(told => told.window.last <= servers), "--lie names a server that isn't there"
 
 pub Options is cli.Cli {
+  patience as "--patience N",
   drift_limit as "--drift-limit PPM",
   drift as "--drift PPM",
   loss as "--loss PERCENT",
@@ -61,6 +64,7 @@ pub fn Options.plan(self) -> Plan {
   // The rules are applied to the numbers that the user gave.
   claim result.config.wait == @wait.micros() and result.config.poll_every == @poll.micros()
   claim result.config.servers == @servers and result.config.drift_limit == @drift_limit
+  claim result.config.patience == @patience
   claim result.drift == @drift and result.faults.lies == @lie
 
   Plan {
@@ -72,6 +76,7 @@ pub fn Options.plan(self) -> Plan {
       drift_limit: @drift_limit,
       poll_every: @poll.micros(),
       wait: @wait.micros(),
+      patience: @patience,
     },
     drift: @drift,
     margin: @margin.micros(),

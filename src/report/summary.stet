@@ -16,6 +16,8 @@ type Tally {
   wrong: Int = 0,  // This time is also in `synced` or `holdover`.
   crashes: Int = 0,
   agreed: Int = 0,
+  refused: Int = 0,
+  stepped: Int = 0,
   rounds: Int = 0,
   votes: Int = 0,
   repeated: Int = 0,
@@ -55,7 +57,12 @@ fn Tally.add(edit self, event: Event) {
 
   match event.what {
     :crashed => @crashes += 1
-    :woke(:agreed(_) | :stepped(_, _)) => @agreed += 1
+    :woke(:agreed(_)) => @agreed += 1
+    :woke(:refused(_, _)) => @refused += 1
+    :woke(:stepped(_, _)) => {
+      @agreed += 1
+      @stepped += 1
+    }
     :received(_, :counted) => @votes += 1
     :received(_, :repeated) => @repeated += 1
     :received(_, :stale) => @stale += 1
@@ -110,13 +117,20 @@ fn Tally.mean_width(self) -> Int? {
 fn Tally.share(self, time: Int) -> Text { "{(100.0 * F64(time) / F64(@since)).to_fixed(1)}%" }
 
 // Call this once the run has ended.
-pub fn Summary.text(self, traffic: Traffic) -> Text {
+pub fn Summary.text(self, traffic: Traffic, shows_disputes: Bool = false) -> Text {
   var rows: List<List<Text>> = [headings]
   for index, tally in @tallies { rows.push(tally.row(index + 1)) }
   grid = unicode.format_table(rows, List.filled(headings.size, unicode.Align.right))
   messages =
     "{traffic.sent} sent, {traffic.lost} lost, {traffic.repeated} repeated, {traffic.late} held up"
-  "{grid}\nMessages: {messages}.\n{@verdict()}\n"
+  disputes = if shows_disputes { "{@disputes()}\n" } else { "" }
+  "{grid}\nMessages: {messages}.\n{disputes}{@verdict()}\n"
+}
+
+fn Summary.disputes(self) -> Text {
+  refused = @tallies.sum(tally => tally.refused)
+  stepped = @tallies.sum(tally => tally.stepped)
+  "Disputes: {refused} refused, {stepped} stepped."
 }
 
 fn Summary.verdict(self) -> Text {
