@@ -50,8 +50,8 @@ fn misses(status: Status, time: Int) -> Bool {
 }
 
 test "a line warns just when the node missed, and the short log hides no such round" (seed: Int) {
-  var rng = random.new(seed)
-  plan = plans.misled_plan(edit rng)
+  var rng = random.new(seed), plan = plans.misled_plan(edit rng)
+  plan.config.patience = each(none, 1)
   for event in plans.events_of(plan) {
     text = line(event, plan)
     was_wrong = misses(event.before, event.time)
@@ -61,6 +61,8 @@ test "a line warns just when the node missed, and the short log hides no such ro
     if event.what is not :woke(:polled(_)) | :received(_, _) and (was_wrong or is_wrong) {
       expect is_notable(event)
     }
+
+    if event.what is :woke(:refused(_, _) | :stepped(_, _)) { expect is_notable(event) }
   }
 }
 

@@ -97,6 +97,7 @@ test "wrong is the time for which the model of a node misses" (seed: Int) {
   // The run has to be short enough to ask the model about every microsecond.
   var rng = random.new(seed), plan = plans.misled_plan(edit rng)
   while plan.duration > 3000 { plan = plans.misled_plan(edit rng) }
+  plan.config.patience = each(none, 1)
   own = plans.events_of(plan).filter(event => event.node == 0)
   var summary = Summary.new(1)
   for event in own { summary.add(event) }

@@ -95,8 +95,8 @@ fn true_columns(plan: Plan, own: [Event]) -> List<Truth> {
 }
 
 test "each column shows the worst that was true of the node in it" (seed: Int) {
-  var rng = random.new(seed)
-  plan = plans.misled_plan(edit rng)
+  var rng = random.new(seed), plan = plans.misled_plan(edit rng)
+  plan.config.patience = each(none, 1)
   seen = plans.events_of(plan)
   var timeline = Timeline.new(plan.nodes, plan.duration)
   for event in seen { timeline.add(event) }

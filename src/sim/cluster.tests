@@ -1,7 +1,7 @@
 import /src/round { Verdict }
 import ./faults { Lie, RandomCrashes, Window }
 import ./model
-import ./plans { add_liars, add_passing_lies, events_of, harsh_plan, scripted_plan }
+import ./plans { add_liars, add_passing_lies, events_of, harsh_plan, misled_plan, scripted_plan }
 import ./script
 
 const second = 1_000_000
@@ -26,10 +26,12 @@ type Watch {
   current: RoundId? = none,
   voters: Set<Int> = Set(),
   last: Status = :down,
+  refusals: Int = 0,
 }
 
-// Checks rules 1 to 5 of NOTES.md, which have to hold however bad the servers and clocks are.
-// A node that did nothing would keep those, so the run also has to match the model and the script.
+// Checks rules 1 to 5, 7 and 8 of NOTES.md, which have to hold however bad the servers and clocks
+// are. A node that did nothing would keep those, so the run also has to match the model and the
+// script.
 fn check_rules(plan: Plan, seen: [Event]) {
   model.check_run(plan.config, seen)
   script.check_run(plan, seen)
@@ -38,6 +40,7 @@ fn check_rules(plan: Plan, seen: [Event]) {
   for event in seen {
     edit watch = watches[event.node]
     check_coasting(watch.last, event.before)
+    if plan.config.patience is some(patience) { watch.check_patience(patience, event) }
     match event.what {
       :booted(_) => expect event.before == :down and event.after == :up(:unknown)
       :crashed => {
@@ -75,11 +78,25 @@ fn check_rules(plan: Plan, seen: [Event]) {
   }
 }
 
-// Between its events, a node neither gains nor loses an interval, and never narrows one.
+fn Watch.check_patience(edit self, patience: Int, event: Event) {
+  if event.what is :woke(:stepped(_, _)) {
+    expect @refusals == patience
+  } else if event.what is not :crashed and event.before.span() is some(before) {
+    expect event.after.span() is some(after)
+      and before.earliest <= after.earliest
+      and after.latest <= before.latest
+  }
+
+  if event.what is :woke(:refused(_, _)) { @refusals += 1 }
+  if event.what is :woke(:agreed(_) | :stepped(_, _)) | :crashed { @refusals = 0 }
+}
+
+// Between its events, a node neither gains nor loses an interval. It never narrows one, or
+// moves one back.
 fn check_coasting(earlier: Status, later: Status) {
   match (earlier, later) {
     (:up(:synced(a)), :up(:synced(b))) | (:up(:holdover(a)), :up(:holdover(b))) =>
-      expect b.latest - b.earliest >= a.latest - a.earliest
+      expect b.latest - b.earliest >= a.latest - a.earliest and b.earliest >= a.earliest
     else => expect earlier == later
   }
 }
@@ -280,4 +297,45 @@ test "on a reliable network, a round only fails for a scripted fault" (seed: Int
   plan.conditions = Conditions { ..plan.conditions, loss: 0.0, late: 0.0, delay }
   add_passing_lies(edit plan, plan.config.servers, edit rng)
   check_rules(plan, events_of(plan))
+}
+
+test "a patient node is never wrong and disputes nothing, if only a minority lies" (seed: Int) {
+  var rng = random.new(seed), plan = scripted_plan(edit rng)
+  add_liars(edit plan, (plan.config.servers - 1) / 2, edit rng)
+  add_passing_lies(edit plan, (plan.config.servers - 1) / 2, edit rng)
+  plan.config.patience = rng.below(4)
+  seen = events_of(plan)
+  check_rules(plan, seen)
+  expect not is_ever_wrong(seen)
+  expect not seen.any(event => event.what is :woke(:refused(_, _) | :stepped(_, _)))
+}
+
+test "a patient node keeps the other rules, whatever the servers and clocks do" (seed: Int) {
+  var rng = random.new(seed), plan = scripted_plan(edit rng)
+  for _ in 0..3 { add_passing_lies(edit plan, plan.config.servers, edit rng) }
+  if rng.chance(0.25) { plan.drift = 500_000 }
+  plan.config.patience = rng.below(4)
+  check_rules(plan, events_of(plan))
+}
+
+// Leaves out what the nodes claimed, and what they made of each majority.
+fn world_of(plan: Plan) -> List<(Int, Int, Happening)> {
+  events_of(plan).map(
+    event => (
+      event.time,
+      event.node,
+      match event.what {
+        :woke(:refused(replies, _) | :stepped(replies, _)) => :woke(:agreed(replies))
+        else => event.what
+      },
+    )
+  )
+}
+
+test "patience changes no poll, message or crash" (seed: Int) {
+  var rng = random.new(seed)
+  plan = misled_plan(edit rng)
+  patient = Plan { ..plan, config: Config { ..plan.config, patience: rng.below(4) } }
+  expect world_of(patient) == world_of(plan)
+  expect run(patient, _ => {}) == run(plan, _ => {})
 }

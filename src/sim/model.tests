@@ -19,8 +19,9 @@ pub type Model {
   last_poll: Int? = none,
   open_round: RoundId? = none,
   votes: Map<Int, Belief> = Map(),
-  trusted: Belief? = none,
+  trusted: (Belief, Belief)? = none,  // Where the earliest time comes from, and the latest.
   is_synced: Bool = false,
+  refusals: Int = 0,
 }
 
 pub fn check_run(config: Config, seen: [Event]) {
@@ -105,8 +106,37 @@ fn Model.close_round(edit self, now: Int) -> Step {
   @is_synced = edges.any(time => backers(spans, time) >= needed)
   if not @is_synced { return :no_majority(spans.size) }
   possible = edges.filter(time => backers(spans, time) + silent >= needed).sorted()
-  @trusted = Belief { low: possible[0], high: possible[possible.size - 1], ticks: now }
-  :agreed(spans.size)
+  offer = Belief { low: possible[0], high: possible[possible.size - 1], ticks: now }
+  step = @consider(offer, spans.size)
+  @is_synced = step is not :refused(_, _)
+  @refusals = if @is_synced { 0 } else { @refusals + 1 }
+  step
+}
+
+fn Model.consider(edit self, offer: Belief, replies: Int) -> Step {
+  (some(patience), some((low, high))) = (@config.patience, @trusted) else {
+    @trusted = (offer, offer)
+    return :agreed(replies)
+  }
+
+  offered = @carry(offer, offer.ticks)
+  earliest = @carry(low, offer.ticks).earliest
+  latest = @carry(high, offer.ticks).latest
+  ahead = offered.earliest - latest
+  behind = earliest - offered.latest
+  if ahead <= 0 and behind <= 0 {
+    @trusted = (
+      if offered.earliest >= earliest { offer } else { low },
+      if offered.latest <= latest { offer } else { high },
+    )
+
+    return :agreed(replies)
+  }
+
+  gap = if ahead > 0 { ahead } else { -behind }
+  if @refusals != patience { return :refused(replies, gap) }
+  @trusted = (offer, offer)
+  :stepped(replies, gap)
 }
 
 fn backers(spans: [Interval], time: Int) -> Int {
@@ -125,7 +155,8 @@ fn Model.carry(self, belief: Belief, now: Int) -> Interval {
 }
 
 pub fn Model.status(self, time: Int) -> Status {
-  trusted = @trusted else return :up(:unknown)
-  span = @carry(trusted, @clock(time))
+  (low, high) = @trusted else return :up(:unknown)
+  now = @clock(time)
+  span = Interval { earliest: @carry(low, now).earliest, latest: @carry(high, now).latest }
   :up(if @is_synced { :synced(span) } else { :holdover(span) })
 }

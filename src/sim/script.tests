@@ -84,10 +84,19 @@ fn check_rounds(plan: Plan, own: [Event]) {
         start = poll_times.get(Int(reply.round)) else panic("a reply answers no poll")
         check_reply(plan, event.node, reply, Stretch { start, end: event.time })
       }
-      // A node is only wrong after a round with too many liars, and the next good round mends it.
-      :woke(:agreed(_)) =>
-        may_be_wrong = not (is_in_limit and are_most(plan, this_round, told => (told else 0) == 0))
-      :woke(:refused(_, _) | :stepped(_, _)) => expect plan.config.patience is not none
+      // A node is only wrong after a round with too many liars, and the next good round mends it,
+      // unless the node has patience and keeps a part of its interval.
+      :woke(:agreed(_)) => {
+        keeps_part = plan.config.patience is not none and event.before.span() is not none
+        may_be_wrong = (keeps_part and may_be_wrong) or not is_good_round(plan, this_round)
+      }
+      // It takes a wrong node or a wrong offer to make a dispute, and a good step mends the node.
+      :woke(:refused(_, _) | :stepped(_, _)) => {
+        expect event.before.is_wrong_at(event.time) or not is_good_round(plan, this_round)
+        if event.what is :woke(:stepped(_, _)) {
+          may_be_wrong = not is_good_round(plan, this_round)
+        }
+      }
       :woke(:no_majority(_)) => expect not (is_in_limit
         and loses_nothing(plan, event.node, this_round)
         and are_most(plan, this_round, told => told == 0))
@@ -96,6 +105,10 @@ fn check_rounds(plan: Plan, own: [Event]) {
 
     expect may_be_wrong or not event.after.is_wrong_at(event.time)
   }
+}
+
+fn is_good_round(plan: Plan, stretch: Stretch) -> Bool {
+  plan.drift <= plan.config.drift_limit and are_most(plan, stretch, told => (told else 0) == 0)
 }
 
 // A reply crossed no cut, and holds what the script had its server say at some time in the trip.
