@@ -17,7 +17,9 @@ pub fn Trust.at(self, now: Ticks, limit: drift.Limit) -> Interval {
   claim result.earliest == @early.at(now, limit).earliest
   claim result.latest == @late.at(now, limit).latest
 
-  Interval { earliest: @early.at(now, limit).earliest, latest: @late.at(now, limit).latest }
+  // Every event asks for this, and without patience the ends are always from one round.
+  span = @early.at(now, limit)
+  if @late == @early { span } else { Interval { ..span, latest: @late.at(now, limit).latest } }
 }
 
 // Keeps the tighter of each end, or the offer's if they tie. The two have to share an instant.

@@ -6,7 +6,7 @@ pub data Stretch { start: Int, end: Int }
 
 // Takes the node's interval at the start and at the end. Returns the part in which it was ahead of
 // the true time, and the part in which it was behind. It may be both in turn, but never at once.
-pub fn Stretch.missed_parts(self, first: Interval, last: Interval) -> [Stretch?; 2] {
+pub inline fn Stretch.missed_parts(self, first: Interval, last: Interval) -> [Stretch?; 2] {
   [
     @missed_part(first.earliest - @start, last.earliest - @end),
     @missed_part(@start - first.latest, @end - last.latest),
