@@ -13,6 +13,10 @@ pub fn Interval.width(self) -> Int { @latest - @earliest }
 
 // Returns the distance between the nearest ends, which is negative if `other` is the earlier one.
 pub fn Interval.gap_to(self, other: Interval) -> Int {
+  claim (result == 0) == (max(@earliest, other.earliest) <= min(@latest, other.latest))
+  claim if result > 0 { @latest + result == other.earliest }
+  claim if result < 0 { @earliest + result == other.latest }
+
   if other.earliest > @latest { return other.earliest - @latest }
   if other.latest < @earliest { return other.latest - @earliest }
   0

@@ -49,6 +49,7 @@ pub type Node {
     current.deadline == current.sent + @config.wait
       and @next_poll == current.sent + @config.poll_every
   }
+  claim 0 <= @refusals <= (@config.patience else 0)
   // Until it accepts another offer, a node keeps its trusted interval and its drift limit.
   claim every method {
     @config == old @config and (@is_synced or @trusted == old @trusted)
@@ -83,6 +84,16 @@ pub proof fn holdover_never_narrows(before: Node, now: Ticks, after: Node, later
   claim if before.time(now) is :synced(earlier) | :holdover(earlier)
       and after.time(later) is :holdover(span) {
     earlier.width() <= span.width()
+  }
+}
+
+// The two nodes are one node at two times, with no accepted offer between them.
+pub proof fn earliest_never_goes_back(before: Node, now: Ticks, after: Node, later: Ticks) {
+  require before.config == after.config, before.trusted == after.trusted
+  require before.trusted is some(trusted) and trusted.as_of() <= now <= later
+  claim if before.time(now) is :synced(earlier) | :holdover(earlier)
+      and after.time(later) is :synced(span) | :holdover(span) {
+    earlier.earliest <= span.earliest
   }
 }
 
@@ -162,15 +173,46 @@ pub fn Node.wake(edit self, now: Ticks, edit storage: Disk) -> Step {
     (result is :idle | :polled(_)) and @knows_the_same_as(old self) and @is_synced == old @is_synced
   }
 
-  // An offer is right if most servers were right or silent, on any clock that's within the limit.
+  // A new time is right if most servers were right or silent, on any clock that's within the limit.
+  // A node with patience may keep an end that it already had.
   claim every true_now: Int {
-    if old @open_round is some(closed)
-        and now >= closed.deadline
-        and closed.most_are_right_or_silent(true_now, now, @config.drift_limit)
-        and vote.decide(closed.votes_at(now, @config.drift_limit)) is some(span) {
-      span.has(true_now)
+    if result is :agreed(_) | :stepped(_, _)
+        and old @open_round is some(closed)
+        and closed.most_are_right_or_silent(true_now, now, @config.drift_limit) {
+      @trusted is some(trusted) and every end in [trusted.early, trusted.late] {
+        (end.as_of == now and end.span.has(true_now))
+          or (@config.patience is not none
+            and old @trusted is some(before)
+            and (end == before.early or end == before.late))
+      }
     }
   }
+
+  // With patience, only a step has a node allow a time that its interval had just ruled out.
+  claim if @config.patience is not none
+      and result is not :stepped(_, _)
+      and old @trusted is some(before)
+      and before.as_of() <= now {
+    @trusted is some(after) and every time: Int {
+      if after.at(now, @config.drift_limit).has(time) {
+        before.at(now, @config.drift_limit).has(time)
+      }
+    }
+  }
+
+  // A round agrees if most servers were right, unless the node itself was wrong.
+  claim every true_now: Int {
+    if old @open_round is some(closed)
+        and closed.most_are_right(true_now, now, @config.drift_limit)
+        and (old @trusted is not some(before)
+          or before.allows(true_now, now, @config.drift_limit)) {
+      result is :idle | :agreed(_)
+    }
+  }
+
+  // It never steps early, and disputes nothing without patience.
+  claim if result is :stepped(_, _) { old @refusals == @config.patience }
+  claim if result is :refused(_, _) { @config.patience is not none }
 
   // A round doesn't fail if most servers were right.
   claim every true_now: Int {

@@ -79,6 +79,11 @@ pub fn run<E>(plan: Plan, report: fn(Event) fails E) -> Traffic {
     }
   }
 
+  // Nor does a node refuse a majority or step to one, whatever its patience.
+  claim before announce(event, _) {
+    if plan.is_fair() { event.what is not :woke(:refused(_, _) | :stepped(_, _)) }
+  }
+
   var cluster = Cluster.new(plan)
   cluster.schedule_crashes()
   while cluster.advance() is some(job) {

@@ -154,6 +154,16 @@ pub fn Machine.wake(edit self, now: Int) -> Step {
     honest_majority_carries(old self, script, config, now)
   }
 
+  // The offer then shares the true time with the node's interval, so there's nothing to dispute.
+  claim every script: Faults, config: Config {
+    if (old self).is_sound(script, config, now) and has_honest_majority(script, config) {
+      result is not :refused(_, _) | :stepped(_, _)
+    }
+  } by {
+    honest_majority_carries(old self, script, config, now)
+    trust_keeps_the_truth(old self, script, config, now)
+  }
+
   // A node can't stay right by never agreeing. Votes from a majority that's honest always do it.
   claim every script: Faults, config: Config {
     if (old self).is_sound(script, config, now) and (old self).has_honest_quorum(script, config) {
@@ -161,6 +171,7 @@ pub fn Machine.wake(edit self, now: Int) -> Step {
     }
   } by {
     honest_quorum_carries(old self, script, config, now)
+    trust_keeps_the_truth(old self, script, config, now)
   }
 
   edit running = @running else return :idle

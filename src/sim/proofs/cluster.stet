@@ -17,5 +17,7 @@ spec fn Cluster.may_do(self, job: Job) -> Bool {
 }
 
 spec fn Cluster.is_right(self, outcome: Event?) -> Bool {
-  not (@plan.is_fair() and outcome is some(event) and event.is_wrong())
+  not (@plan.is_fair()
+    and outcome is some(event)
+    and (event.is_wrong() or event.what is :woke(:refused(_, _) | :stepped(_, _))))
 }

@@ -11,6 +11,18 @@ proof fn coasting_keeps_the_truth(
   claim known.allows(now, clock.ticks_at(now), limit)
 }
 
+proof fn trust_keeps_the_truth(machine: Machine, script: Faults, config: Config, now: Int) {
+  require machine.is_sound(script, config, now)
+  claim if machine.running?.trusted is some(trusted) {
+    trusted.allows(now, machine.clock.ticks_at(now), config.drift_limit)
+  }
+
+  if machine.running?.trusted is some(trusted) {
+    coasting_keeps_the_truth(trusted.early, machine.clock, config.drift_limit, now)
+    coasting_keeps_the_truth(trusted.late, machine.clock, config.drift_limit, now)
+  }
+}
+
 // A reply that's in time by the node's clock comes within the longest round, by the true time.
 proof fn timely_is_within_round(config: Config, ticks: Int, elapsed: Int) {
   require drift.keeps_to(config.drift_limit, ticks, elapsed)
