@@ -151,7 +151,7 @@ pub fn Machine.wake(edit self, now: Int) -> Step {
       @is_sound(script, config, now)
     }
   } by {
-    honest_majority_carries(old self, script, config, now)
+    honest_majority_carries(old self, script, config, now)  // So the offer is right.
   }
 
   // The offer then shares the true time with the node's interval, so there's nothing to dispute.
@@ -171,7 +171,7 @@ pub fn Machine.wake(edit self, now: Int) -> Step {
     }
   } by {
     honest_quorum_carries(old self, script, config, now)
-    trust_keeps_the_truth(old self, script, config, now)
+    trust_keeps_the_truth(old self, script, config, now)  // So the offer isn't refused.
   }
 
   edit running = @running else return :idle

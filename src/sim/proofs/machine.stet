@@ -16,11 +16,6 @@ proof fn trust_keeps_the_truth(machine: Machine, script: Faults, config: Config,
   claim if machine.running?.trusted is some(trusted) {
     trusted.allows(now, machine.clock.ticks_at(now), config.drift_limit)
   }
-
-  if machine.running?.trusted is some(trusted) {
-    coasting_keeps_the_truth(trusted.early, machine.clock, config.drift_limit, now)
-    coasting_keeps_the_truth(trusted.late, machine.clock, config.drift_limit, now)
-  }
 }
 
 // A reply that's in time by the node's clock comes within the longest round, by the true time.
