@@ -19,9 +19,22 @@ None.
    never goes back.
 8. With `--patience N`, a node never steps until it has refused N offers since it last accepted one.
 9. `--patience` changes no poll, message or crash. A seed gives the same ones either way.
+10. A node asks a server at most twice in a round, and never once it has that server's vote.
+11. Asking again never moves a round's close or the next poll.
 
 ## Other rules
-- A node polls as soon as it boots, and then every `--poll` by its own clock, with no retries.
+- A node polls as soon as it boots, and then every `--poll` by its own clock.
+- With `--retry TIME`, which is above 0s and shorter than `--wait`, a node asks again TIME after a
+  round begins, by its own clock. It asks each server that has no vote yet, in order of number.
+  - A reply says which request it answers, and its round trip runs from that one. So a reply to the
+    first request that comes after the second was sent still counts, but from the round's start.
+    Its reading may be that old, and rule 6 needs that. Whichever reply comes first is the vote, and
+    the other is `repeated`, even if it's sharper.
+  - A reply that arrives just as the node asks again is too late to save its server being asked.
+  - A fast clock can skip a microsecond. If it reaches TIME and `--wait` at the same instant, the
+    round closes, and nobody is asked again.
+  - Only `-v` logs the asking, even for a node that's cut off. If every server has voted, nothing is
+    sent or logged, and there's no event for the verdict to look at. A crash drops the asking.
 - A round always stays open for the whole of `--wait`. A reply at or after that is stale.
 - Intervals that only touch agree on that instant. Exactly half of the servers aren't a majority.
 - Rival overlaps aren't chosen between. Once a majority agrees, the node trusts the smallest span
