@@ -105,18 +105,22 @@ pub fn Node.receive(edit self, reply: Reply, now: Ticks) -> Verdict {
   claim (result is :counted)
     == (old @open_round is some(current)
       and reply.round == current.id
+      and current.sent_at(reply.attempt) is not none
       and now < current.deadline
       and 0 <= reply.server < @config.servers
       and current.votes[reply.server] is none)
 
-  // It then becomes that server's vote, and any other reply changes nothing.
+  // It then becomes that server's vote, timed from the request that it answers. Any other reply
+  // changes nothing.
   claim if result is :counted {
     old @open_round is some(before)
       and @open_round is some(after)
       and (after.id, after.sent, after.deadline) == (before.id, before.sent, before.deadline)
+      and after.resent == before.resent
+      and (if reply.attempt is :first { some(before.sent) } else { before.resent }) is some(sent)
       and after.votes == before.votes.with_item_at(
         reply.server,
-        estimate.of_reading(reply.reading, before.sent, now, @config.drift_limit),
+        estimate.of_reading(reply.reading, sent, now, @config.drift_limit),
       )
   } else {
     self == old self

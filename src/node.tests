@@ -1,9 +1,10 @@
 import ./estimate { Reading }
+import ./round { Attempt }
 
 const config = Config { servers: 3, drift_limit: 100_000, poll_every: 1000, wait: 100 }
 
-fn reply(round: Int, server: Int, time: Int) -> Reply {
-  Reply { round: RoundId(round), server, reading: Reading { time, margin: 10 } }
+fn reply(round: Int, server: Int, time: Int, attempt: Attempt = :first) -> Reply {
+  Reply { round: RoundId(round), attempt, server, reading: Reading { time, margin: 10 } }
 }
 
 // Runs the next round, in which the first servers reply at once with these times.

@@ -5,8 +5,11 @@ import ./estimate { Estimate, Reading }
 import ./interval { Interval }
 import ./vote
 
-// A server's answer, which echoes the id in the request. `server` counts from 0.
-pub data Reply { round: RoundId, server: Int, reading: Reading }
+// Which of a round's requests to a server this is.
+pub type Attempt = first | second
+
+// A server's answer, which echoes the id and the attempt in the request. `server` counts from 0.
+pub data Reply { round: RoundId, attempt: Attempt, server: Int, reading: Reading }
 
 // What became of a reply. Only one that's `counted` has any effect.
 pub type Verdict = counted | repeated | stale | unknown_server
@@ -14,6 +17,7 @@ pub type Verdict = counted | repeated | stale | unknown_server
 pub type Round {
   pub readonly id: RoundId,
   pub readonly sent: Ticks,
+  pub readonly resent: Ticks? = none,  // When the servers with no vote were asked again.
   pub readonly deadline: Ticks,
   pub readonly votes: List<Estimate?>,  // One for each configured server.
 }
@@ -25,39 +29,54 @@ pub type Round {
 
 pub fn Round.new(id: RoundId, servers: Size, sent: Ticks, deadline: Ticks) -> Round {
   claim result.id == id and result.sent == sent and result.deadline == deadline
+  claim result.resent is none
   claim result.votes.size == servers and every cast in result.votes { cast is none }
 
   Round { id, sent, deadline, votes: List.filled(servers, none) }
 }
 
-pub fn Round.verdict(self, reply: Reply, now: Ticks) -> Verdict {
-  if not (0 <= reply.server < @votes.size) { return :unknown_server }
-  if reply.round != @id or now >= @deadline { return :stale }
-  if @votes[reply.server] is not none { :repeated } else { :counted }
+// Returns how many servers there are to ask.
+pub fn Round.ask_again(edit self, now: Ticks) -> Int {
+  require @resent is none
+
+  @resent = now
+  @votes.size - @replies()
 }
 
+// Returns none if no such request has gone out.
+pub fn Round.sent_at(self, attempt: Attempt) -> Ticks? {
+  match attempt {
+    :first => @sent
+    :second => @resent
+  }
+}
+
+// A reply to the first request may come after the second was sent, with a reading from before it.
+// So each round trip runs from the request that the reply answers, and not from the latest one.
 pub fn Round.receive(edit self, reply: Reply, now: Ticks, limit: drift.Limit) -> Verdict {
-  require @sent <= now
+  require @sent_at(reply.attempt) is not some(sent) or sent <= now
   claim (result is :counted)
     == (reply.round == @id
+      and @sent_at(reply.attempt) is not none
       and now < @deadline
       and 0 <= reply.server < @votes.size
       and (old @votes)[reply.server] is none)
   claim if result is :counted {
-    @votes == (old @votes).with_item_at(
-      reply.server,
-      estimate.of_reading(reply.reading, @sent, now, limit),
-    )
+    @sent_at(reply.attempt) is some(sent)
+      and @votes == (old @votes).with_item_at(
+        reply.server,
+        estimate.of_reading(reply.reading, sent, now, limit),
+      )
   } else {
     self == old self
   }
 
-  verdict = @verdict(reply, now)
-  if verdict is :counted {
-    @votes[reply.server] = estimate.of_reading(reply.reading, @sent, now, limit)
-  }
-
-  verdict
+  if not (0 <= reply.server < @votes.size) { return :unknown_server }
+  if reply.round != @id or now >= @deadline { return :stale }
+  sent = @sent_at(reply.attempt) else return :stale
+  if @votes[reply.server] is not none { return :repeated }
+  @votes[reply.server] = estimate.of_reading(reply.reading, sent, now, limit)
+  :counted
 }
 
 pub spec fn Round.has_voted(self, server: Int) -> Bool {

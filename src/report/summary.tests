@@ -15,7 +15,13 @@ fn Summary.see(edit self, time: Int, what: Happening, before: Status, after: Sta
 
 test "each stretch of time and each reply goes in its own column" {
   var summary = Summary.new(1)
-  reply = Reply { round: RoundId(1), server: 0, reading: Reading { time: 0, margin: 0 } }
+  reply = Reply {
+    round: RoundId(1),
+    attempt: :first,
+    server: 0,
+    reading: Reading { time: 0, margin: 0 },
+  }
+
   summary.see(0, :booted(0), :down, :up(:unknown))
   for _ in 0..4 {
     summary.see(1, :received(reply, :counted), :up(:unknown), :up(:unknown))

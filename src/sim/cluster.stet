@@ -224,7 +224,7 @@ fn Cluster.serve(edit self, index: Int, server: Int, id: RoundId) {
   margin = @server_rng.between(@plan.margin / 2, @plan.margin)
   reading = Reading { time: @now + offset + @server_rng.between(-margin, margin), margin }
   prove reading.is_true_at(@now) or @plan.faults.is_lying(server, @now)
-  @send(:deliver_reply(index, Reply { round: id, server, reading }))
+  @send(:deliver_reply(index, Reply { round: id, attempt: :first, server, reading }))
 }
 
 fn Cluster.deliver_reply(edit self, index: Int, reply: Reply) -> Event? {
