@@ -20,16 +20,19 @@ pub data Config {
   poll_every: Ticks,           // From the start of one round to the start of the next.
   wait: Ticks,                 // How long a round stays open.
   patience: Patience? = none,  // With none, a node takes every offer whole.
-} where 0 < wait <= poll_every
+  retry: Ticks? = none,        // How far into a round it asks the silent servers again, if it does.
+} where 0 < wait <= poll_every, retry is not some(after) or 0 < after < wait
 
 // What a node says when it's asked the time.
 pub type Answer = unknown | synced(Interval) | holdover(Interval)
 
-// What a node did when it was woken. After `polled`, send the id to every server. A `gap` is from
-// the node's interval to a majority's offer, and is positive if the offer was the later one.
+// What a node did when it was woken. After `polled` or `asked_again`, send the id to each server
+// that it `awaits`. A `gap` is from the node's interval to a majority's offer, and is positive if
+// the offer was the later one.
 pub type Step =
   | idle
   | polled(RoundId)
+  | asked_again(RoundId, servers: Int)  // That's 0 servers if all have voted.
   | agreed(replies: Int)
   | no_majority(replies: Int)
   | refused(replies: Int, gap: Int)
@@ -98,7 +101,16 @@ pub proof fn earliest_never_goes_back(before: Node, now: Ticks, after: Node, lat
 }
 
 // Returns the clock reading at which the node next has something to do.
-pub fn Node.alarm(self) -> Ticks { @open_round?.deadline else @next_poll }
+pub fn Node.alarm(self) -> Ticks {
+  current = @open_round else return @next_poll
+  if @config.retry is some(after) and current.resent is none { return current.sent + after }
+  current.deadline
+}
+
+// Says whether a round is open, and the server has no vote in it yet.
+pub fn Node.awaits(self, server: Int) -> Bool {
+  @open_round is some(current) and current.votes[server] is none
+}
 
 pub fn Node.receive(edit self, reply: Reply, now: Ticks) -> Verdict {
   // A reply counts just when it's the server's first to the open round, and is in time.
@@ -227,6 +239,12 @@ pub fn Node.wake(edit self, now: Ticks, edit storage: Disk) -> Step {
   }
 
   if now < @alarm() { return :idle }
+
+  // A node that's woken too late to ask again just closes the round.
+  if edit @open_round is some(current) and now < current.deadline {
+    return :asked_again(current.id, current.ask_again(now))
+  }
+
   closed = @open_round.take() else {
     id = storage.issue_round_id()
     @open_round = Round.new(id, @config.servers, sent: now, deadline: now + @config.wait)
@@ -297,6 +315,6 @@ spec fn Node.has_weighed(self, before: Node, offer: Estimate, step: Step) -> Boo
       and before.refusals >= patience
       and has_accepted
       and @trusted == Trust.of(offer)
-    :idle | :polled(_) | :no_majority(_) => false
+    :idle | :polled(_) | :asked_again(_, _) | :no_majority(_) => false
   }
 }

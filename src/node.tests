@@ -124,3 +124,31 @@ test "sharing and stepping both give a node its patience back" {
     expect node.run_round(edit storage, [0, 0]) is :stepped(_, _)
   }
 }
+
+fn retrying_node() -> Node { Node.boot(Config { ..config, retry: 40 }) }
+
+test "a node asks its silent servers again once in each round, and keeps its rhythm" {
+  var storage = Disk.new(), node = retrying_node()
+  _ = node.wake(0, edit storage)
+  _ = node.receive(reply(1, 1, 5000), 0)
+  expect node.wake(39, edit storage) == :idle
+  expect node.wake(each(40, 98), edit storage) == :asked_again(RoundId(1), 2)
+  expect [0, 1, 2].filter(server => node.awaits(server)) == [0, 2]
+  expect node.wake(99, edit storage) == :idle
+  expect node.receive(reply(1, 2, 5099, :second), 99) == :counted
+  expect node.wake(100, edit storage) == :agreed(2) and node.alarm() == 1000
+  expect node.wake(1000, edit storage) == :polled(RoundId(2)) and node.alarm() == 1040
+}
+
+test "a node that has every vote asks nobody again" {
+  var storage = Disk.new(), node = retrying_node()
+  _ = node.wake(0, edit storage)
+  for server in 0..3 { _ = node.receive(reply(1, server, 5000), 0) }
+  expect node.wake(40, edit storage) == :asked_again(RoundId(1), 0) and node.alarm() == 100
+}
+
+test "a node that sleeps until the deadline closes its round without asking again" {
+  var storage = Disk.new(), node = retrying_node()
+  _ = node.wake(0, edit storage)
+  expect node.wake(100, edit storage) == :no_majority(0) and node.alarm() == 1000
+}

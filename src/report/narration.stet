@@ -9,7 +9,7 @@ pub fn is_notable(event: Event) -> Bool {
     :woke(:agreed(_)) => event.before is not :up(:synced(_)) or event.is_wrong()
     :woke(:no_majority(_) | :refused(_, _) | :stepped(_, _)) => true
     :booted(_) | :crashed | :ended => true
-    :woke(:polled(_)) | :woke(:idle) | :received(_, _) => false
+    :woke(:polled(_) | :asked_again(_, _) | :idle) | :received(_, _) => false
   }
 }
 
@@ -44,6 +44,7 @@ fn happening_text(what: Happening, servers: Int) -> Text {
     :crashed => "crashed"
     :woke(:idle) => "had nothing to do"
     :woke(:polled(id)) => "began round {Int(id)}"
+    :woke(:asked_again(id, asked)) => "asked {asked} of {servers} again in round {Int(id)}"
     :woke(:agreed(replies)) => "majority: {replies} of {servers} replied"
     :woke(:no_majority(replies)) => "no majority: {replies} of {servers} replied"
     :woke(:refused(replies, gap)) =>

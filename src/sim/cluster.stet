@@ -6,7 +6,7 @@ import /src/disk { RoundId }
 import /src/drift
 import /src/estimate { Margin, Reading }
 import /src/node { Config }
-import /src/round { Reply }
+import /src/round { Attempt, Reply }
 import ./agenda { Agenda }
 import ./events { Event, Happening, Status }
 import ./faults { Faults }
@@ -42,7 +42,7 @@ type Job =
   | crash(node: Int)
   | crash_at_random(node: Int)
   | wake(node: Int)
-  | deliver_request(node: Int, server: Int, RoundId)
+  | deliver_request(node: Int, server: Int, RoundId, Attempt)
   | deliver_reply(node: Int, Reply)
 
 type Cluster {
@@ -163,8 +163,8 @@ fn Cluster.perform(edit self, job: Job) -> Event? {
     :crash_at_random(index) => @crash_at_random(index)
     :wake(index) => @wake(index)
     :deliver_reply(index, reply) => @deliver_reply(index, reply)
-    :deliver_request(index, server, id) => {
-      @serve(index, server, id)
+    :deliver_request(index, server, id, attempt) => {
+      @serve(index, server, id, attempt)
       none
     }
   }
@@ -203,12 +203,17 @@ fn Cluster.wake(edit self, index: Int) -> Event? {
   before = @status(index)
   step = @machines[index].wake(@now)
   if step is :idle { return none }  // This alarm was set before a crash.
-  if step is :polled(id) and not @plan.faults.is_cut_off(index, @now) {
-    for server in 0..@plan.config.servers { @send(:deliver_request(index, server, id)) }
-  }
-
+  if step is :polled(id) { @send_requests(index, id, :first) }
+  if step is :asked_again(id, _) { @send_requests(index, id, :second) }
   @set_alarm(index)
-  @event(index, :woke(step), before)
+  if step is :asked_again(_, 0) { none } else { @event(index, :woke(step), before) }
+}
+
+fn Cluster.send_requests(edit self, index: Int, id: RoundId, attempt: Attempt) {
+  if @plan.faults.is_cut_off(index, @now) { return }
+  for server in 0..@plan.config.servers {
+    if @machines[index].awaits(server) { @send(:deliver_request(index, server, id, attempt)) }
+  }
 }
 
 fn Cluster.set_alarm(edit self, index: Int) {
@@ -217,14 +222,14 @@ fn Cluster.set_alarm(edit self, index: Int) {
 }
 
 // A server keeps no state, so it answers a repeated request again, with a new reading.
-fn Cluster.serve(edit self, index: Int, server: Int, id: RoundId) {
-  proved require @may_do(:deliver_request(index, server, id))
+fn Cluster.serve(edit self, index: Int, server: Int, id: RoundId, attempt: Attempt) {
+  proved require @may_do(:deliver_request(index, server, id, attempt))
 
   offset = @plan.faults.server_offset(server, @now) else return
   margin = @server_rng.between(@plan.margin / 2, @plan.margin)
   reading = Reading { time: @now + offset + @server_rng.between(-margin, margin), margin }
   prove reading.is_true_at(@now) or @plan.faults.is_lying(server, @now)
-  @send(:deliver_reply(index, Reply { round: id, attempt: :first, server, reading }))
+  @send(:deliver_reply(index, Reply { round: id, attempt, server, reading }))
 }
 
 fn Cluster.deliver_reply(edit self, index: Int, reply: Reply) -> Event? {

@@ -25,13 +25,14 @@ type Watch {
   polls: Set<Int> = Set(),
   current: RoundId? = none,
   voters: Set<Int> = Set(),
+  early_voters: Map<Int, Set<Int>> = Map(),  // By round, who had voted when the node asked again.
   last: Status = :down,
   refusals: Int = 0,
 }
 
-// Checks rules 1 to 5, 7 and 8 of NOTES.md, which have to hold however bad the servers and clocks
-// are. A node that did nothing would keep those, so the run also has to match the model and the
-// script.
+// Checks rules 1 to 5, 7, 8 and 10 of NOTES.md, which have to hold however bad the servers and
+// clocks are. A node that did nothing would keep those, so the run also has to match the model and
+// the script.
 fn check_rules(plan: Plan, seen: [Event]) {
   model.check_run(plan.config, seen)
   script.check_run(plan, seen)
@@ -53,8 +54,17 @@ fn check_rules(plan: Plan, seen: [Event]) {
         watch.current = id
         watch.voters = Set()
       }
+      :woke(:asked_again(id, asked)) => {
+        expect watch.current == id and not watch.early_voters.has(Int(id))
+        expect asked > 0 and event.after == event.before
+        watch.early_voters[Int(id)] = watch.voters
+      }
       :received(reply, verdict) => {
         expect event.after == event.before
+        if reply.attempt is :second {
+          expect watch.early_voters.get(Int(reply.round))?.has(reply.server) == false
+        }
+
         if verdict is :counted {
           expect watch.current == reply.round and not watch.voters.has(reply.server)
           watch.voters.add(reply.server)
@@ -338,4 +348,29 @@ test "patience changes no poll, message or crash" (seed: Int) {
   patient = Plan { ..plan, config: Config { ..plan.config, patience: rng.below(4) } }
   expect world_of(patient) == world_of(plan)
   expect run(patient, _ => {}) == run(plan, _ => {})
+}
+
+fn with_retry(plan: Plan, retry: drift.Ticks?) -> Plan {
+  Plan { ..plan, config: Config { ..plan.config, retry } }
+}
+
+test "asking again wins the votes that a short cut or outage cost" {
+  faults = each(Faults { cuts: [window("1@..300ms")] }, Faults { outages: [window("2-3@..300ms")] })
+  plan = with_retry(Plan { ..calm, faults }, 300_000)
+  seen = events_of(plan)
+  check_rules(plan, seen)
+  expect times_of(seen, what => what is :woke(:asked_again(_, _))) == [0]
+  expect seen.count(event => event.what == :woke(:agreed(3))) == 12
+}
+
+test "a run in which every server votes in time is the same with a retry" {
+  plan = with_retry(calm, 100_000)
+  expect events_of(plan) == events_of(calm) and run(plan, _ => {}) == run(calm, _ => {})
+}
+
+test "first replies that come after the second requests make no node wrong" {
+  plan = with_retry(Plan { ..calm, nodes: 20, margin: 0 }, 40_000)
+  seen = events_of(plan)
+  check_rules(plan, seen)
+  expect count_replies(seen, :repeated) > 100 and not is_ever_wrong(seen)
 }

@@ -204,6 +204,10 @@ pub fn Machine.alarm(self) -> Int {
   @clock.reaches(running.alarm())
 }
 
+pub fn Machine.awaits(self, server: Int) -> Bool {
+  @running is some(running) and running.awaits(server)
+}
+
 pub fn Machine.status(self, now: Int) -> Status {
   claim every script: Faults, config: Config {
     if @is_sound(script, config, now) and result is :up(:synced(span) | :holdover(span)) {

@@ -18,6 +18,7 @@ pub type Model {
   clock_error: Int,
   last_poll: Int? = none,
   open_round: RoundId? = none,
+  asked_again: Int? = none,  // When it did, in the open round.
   votes: Map<Int, Belief> = Map(),
   trusted: (Belief, Belief)? = none,  // Where the earliest time comes from, and the latest.
   is_synced: Bool = false,
@@ -66,10 +67,16 @@ fn Model.follow(edit self, event: Event) {
       expect @open_round is none
       @open_round = id
       @last_poll = now
+      @asked_again = none
       @votes = Map()
     }
+    :woke(:asked_again(id, asked)) => {
+      expect @open_round == id and not @is_past_wait(now)
+      expect asked == @config.servers - @votes.size
+      @asked_again = now
+    }
     :woke(step) => {
-      expect @open_round is not none
+      expect @open_round is not none and @is_past_wait(now)
       expect step == @close_round(now)
     }
     :received(reply, verdict) => expect verdict == @receive(reply, now)
@@ -81,16 +88,27 @@ fn Model.clock(self, time: Int) -> Int { (time - @booted_at) * (million + @clock
 
 fn Model.alarm(self) -> Int {
   polled = @last_poll else return 0
-  polled + if @open_round is none { @config.poll_every } else { @config.wait }
+  if @open_round is none { return polled + @config.poll_every }
+  has_more_to_ask = @asked_again is none and @votes.size < @config.servers
+  polled + if @config.retry is some(retry) and has_more_to_ask { retry } else { @config.wait }
+}
+
+fn Model.is_past_wait(self, now: Int) -> Bool {
+  @last_poll is some(polled) and now - polled >= @config.wait
 }
 
 fn Model.receive(edit self, reply: Reply, now: Int) -> Verdict {
   polled = @last_poll else return :stale
   if @open_round != reply.round or now - polled >= @config.wait { return :stale }
   if @votes.has(reply.server) { return :repeated }
+  asked = match reply.attempt {
+    :first => polled
+    :second => @asked_again else panic("a reply answers no request")
+  }
+
   @votes[reply.server] = Belief {
     low: reply.reading.time - reply.reading.margin,
-    high: reply.reading.time + reply.reading.margin + @longest(now - polled),
+    high: reply.reading.time + reply.reading.margin + @longest(now - asked),
     ticks: now,
   }
 

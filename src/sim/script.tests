@@ -1,6 +1,6 @@
 // Checks a run against its scripted faults. This reads the windows for itself, and doesn't ask the
 // simulator what they mean.
-import /src/round { Reply }
+import /src/round { Attempt, Reply }
 import ./cluster { Plan }
 import ./events { Event }
 import ./faults { Faults, Window }
@@ -71,17 +71,18 @@ fn check_downtime(script: Faults, event: Event, until: Int) {
 // Takes one node's events.
 fn check_rounds(plan: Plan, own: [Event]) {
   is_in_limit = plan.drift <= plan.config.drift_limit
-  var poll_times = Map<Int, Int>(), last_poll = 0, may_be_wrong = false
+  var asked_at = Map<(Int, Attempt), Int>(), last_poll = 0, may_be_wrong = false
   for event in own {
     expect may_be_wrong or not event.before.is_wrong_at(event.time)
     this_round = Stretch { start: last_poll, end: event.time }
     match event.what {
       :woke(:polled(id)) => {
-        poll_times[Int(id)] = event.time
+        asked_at[(Int(id), :first)] = event.time
         last_poll = event.time
       }
+      :woke(:asked_again(id, _)) => asked_at[(Int(id), :second)] = event.time
       :received(reply, _) => {
-        start = poll_times.get(Int(reply.round)) else panic("a reply answers no poll")
+        start = asked_at.get((Int(reply.round), reply.attempt)) else panic("nobody asked for this")
         check_reply(plan, event.node, reply, Stretch { start, end: event.time })
       }
       // A node is only wrong after a round with too many liars, and the next good round mends it,

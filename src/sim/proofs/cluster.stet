@@ -4,7 +4,7 @@ part of cluster
 // A message in flight comes from a poll that its node really made.
 spec fn Job.is_genuine(self, machines: [Machine], script: Faults, now: Int) -> Bool {
   match self {
-    :deliver_request(index, _, id) =>
+    :deliver_request(index, _, id, _) =>
       0 <= index < machines.size and machines[index].storage.issued.has(id)
     :deliver_reply(index, reply) =>
       0 <= index < machines.size and machines[index].is_genuine(reply, script, now)
