@@ -19,6 +19,7 @@ pub data Options {
   seed: Int = 1,           // the same seed and options give the same run
   poll: Period = 16s,      // how often a node starts a round
   wait: Period = 1s,       // how long a round stays open
+  retry: Period?,          // ask the silent servers once more, this long into a round
   // have a node keep what it knows, and refuse N majorities that contradict it
   patience: Patience?,
   drift_limit: drift.Limit = 200,  // the drift that nodes allow for, in parts per million
@@ -39,6 +40,7 @@ pub data Options {
   quiet: Bool,  // leave out the log
 }
   where wait <= poll, "--wait can't be longer than --poll",
+    retry is not some(after) or after < wait, "--retry has to be shorter than --wait",
     not (verbose and quiet), "--verbose and --quiet can't both be given",
     crash.all(window => window.last <= nodes), "--crash names a node that isn't there",
     cut.all(window => window.last <= nodes), "--cut names a node that isn't there",
@@ -64,7 +66,7 @@ pub fn Options.plan(self) -> Plan {
   // The rules are applied to the numbers that the user gave.
   claim result.config.wait == @wait.micros() and result.config.poll_every == @poll.micros()
   claim result.config.servers == @servers and result.config.drift_limit == @drift_limit
-  claim result.config.patience == @patience
+  claim result.config.patience == @patience and result.config.retry == @retry?.micros()
   claim result.drift == @drift and result.faults.lies == @lie
 
   Plan {
@@ -77,6 +79,7 @@ pub fn Options.plan(self) -> Plan {
       poll_every: @poll.micros(),
       wait: @wait.micros(),
       patience: @patience,
+      retry: @retry?.micros(),
     },
     drift: @drift,
     margin: @margin.micros(),

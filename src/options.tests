@@ -8,6 +8,7 @@ test "each option goes to its own place in the plan" {
     seed: 9,
     poll: 11us,
     wait: 10us,
+    retry: 5us,
     patience: 22,
     drift_limit: 12,
     drift: 13,
@@ -31,7 +32,14 @@ test "each option goes to its own place in the plan" {
     seed: 9,
     duration: 8,
     nodes: 6,
-    config: Config { servers: 7, drift_limit: 12, poll_every: 11, wait: 10, patience: 22 },
+    config: Config {
+      servers: 7,
+      drift_limit: 12,
+      poll_every: 11,
+      wait: 10,
+      patience: 22,
+      retry: 5,
+    },
     drift: 13,
     margin: 14,
     conditions: Conditions { loss: 16.0, repeat: 17.0, late: 18.0, delay: 15, late_delay: 19 },
