@@ -1,8 +1,8 @@
 // The rules that a node follows. It knows only its own clock, its disk and the replies that it's
 // given, and never the true time.
 //
-// Whoever runs a node calls `wake` when its clock reaches `alarm`, and `receive` for each reply. A
-// crash drops the Node, and keeps its Disk.
+// Whoever runs a node calls `wake` when its clock reaches `alarm`, `ask_again` when it reaches
+// `retry_alarm`, and `receive` for each reply. A crash drops the Node, and keeps its Disk.
 import ./disk { Disk, RoundId }
 import ./drift { Ticks }
 import ./estimate { Estimate }
@@ -32,7 +32,7 @@ pub type Answer = unknown | synced(Interval) | holdover(Interval)
 pub type Step =
   | idle
   | polled(RoundId)
-  | asked_again(RoundId, servers: Int)  // That's 0 servers if all have voted.
+  | asked_again(RoundId, servers: Int)
   | agreed(replies: Int)
   | no_majority(replies: Int)
   | refused(replies: Int, gap: Int)
@@ -100,11 +100,14 @@ pub proof fn earliest_never_goes_back(before: Node, now: Ticks, after: Node, lat
   }
 }
 
-// Returns the clock reading at which the node next has something to do.
-pub fn Node.alarm(self) -> Ticks {
-  current = @open_round else return @next_poll
-  if @config.retry is some(after) and current.resent is none { return current.sent + after }
-  current.deadline
+// Returns the clock reading at which the node next closes a round or polls.
+pub fn Node.alarm(self) -> Ticks { @open_round?.deadline else @next_poll }
+
+// Returns the clock reading at which the open round's second asking is due, if it's still to come.
+pub fn Node.retry_alarm(self) -> Ticks? {
+  after = try @config.retry
+  current = try @open_round
+  if current.resent is none { current.sent + after } else { none }
 }
 
 // Says whether a round is open, and the server has no vote in it yet.
@@ -145,6 +148,15 @@ pub fn Node.receive(edit self, reply: Reply, now: Ticks) -> Verdict {
 
   edit current = @open_round else return :stale
   current.receive(reply, now, @config.drift_limit)
+}
+
+pub fn Node.ask_again(edit self, now: Ticks) -> Step {
+  due = @retry_alarm() else return :idle
+  edit current = @open_round else return :idle
+  silent = @config.servers - current.replies()
+  if not (due <= now < current.deadline) or silent == 0 { return :idle }
+  current.ask_again(now)
+  :asked_again(current.id, silent)
 }
 
 pub fn Node.wake(edit self, now: Ticks, edit storage: Disk) -> Step {
@@ -239,12 +251,6 @@ pub fn Node.wake(edit self, now: Ticks, edit storage: Disk) -> Step {
   }
 
   if now < @alarm() { return :idle }
-
-  // A node that's woken too late to ask again just closes the round.
-  if edit @open_round is some(current) and now < current.deadline {
-    return :asked_again(current.id, current.ask_again(now))
-  }
-
   closed = @open_round.take() else {
     id = storage.issue_round_id()
     @open_round = Round.new(id, @config.servers, sent: now, deadline: now + @config.wait)

@@ -131,24 +131,25 @@ test "a node asks its silent servers again once in each round, and keeps its rhy
   var storage = Disk.new(), node = retrying_node()
   _ = node.wake(0, edit storage)
   _ = node.receive(reply(1, 1, 5000), 0)
-  expect node.wake(39, edit storage) == :idle
-  expect node.wake(each(40, 98), edit storage) == :asked_again(RoundId(1), 2)
+  expect node.ask_again(39) == :idle
+  expect node.ask_again(each(40, 99)) == :asked_again(RoundId(1), 2)
   expect [0, 1, 2].filter(server => node.awaits(server)) == [0, 2]
-  expect node.wake(99, edit storage) == :idle
+  expect node.ask_again(99) == :idle and node.alarm() == 100
   expect node.receive(reply(1, 2, 5099, :second), 99) == :counted
   expect node.wake(100, edit storage) == :agreed(2) and node.alarm() == 1000
-  expect node.wake(1000, edit storage) == :polled(RoundId(2)) and node.alarm() == 1040
+  expect node.wake(1000, edit storage) == :polled(RoundId(2)) and node.retry_alarm() == 1040
 }
 
 test "a node that has every vote asks nobody again" {
   var storage = Disk.new(), node = retrying_node()
   _ = node.wake(0, edit storage)
   for server in 0..3 { _ = node.receive(reply(1, server, 5000), 0) }
-  expect node.wake(40, edit storage) == :asked_again(RoundId(1), 0) and node.alarm() == 100
+  expect node.ask_again(40) == :idle and node.alarm() == 100
 }
 
 test "a node that sleeps until the deadline closes its round without asking again" {
   var storage = Disk.new(), node = retrying_node()
   _ = node.wake(0, edit storage)
+  expect node.ask_again(100) == :idle
   expect node.wake(100, edit storage) == :no_majority(0) and node.alarm() == 1000
 }

@@ -35,12 +35,10 @@ pub fn Round.new(id: RoundId, servers: Size, sent: Ticks, deadline: Ticks) -> Ro
   Round { id, sent, deadline, votes: List.filled(servers, none) }
 }
 
-// Returns how many servers there are to ask.
-pub fn Round.ask_again(edit self, now: Ticks) -> Int {
+pub fn Round.ask_again(edit self, now: Ticks) {
   require @resent is none
 
   @resent = now
-  @votes.size - @replies()
 }
 
 // Returns none if no such request has gone out.

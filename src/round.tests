@@ -40,7 +40,7 @@ test "votes that arrived at different times are compared at the same instant" {
 
 test "a round trip runs from the request that the reply answers" {
   var round = open_round()
-  expect round.ask_again(150) == 3
+  round.ask_again(150)
   expect round.receive(reply(7, 0), 160, 0) == :counted
   expect round.receive(reply(7, 1, attempt: :second), 160, 0) == :counted
   expect round.votes[0]?.span == Interval { earliest: 4990, latest: 5071 }
@@ -49,7 +49,7 @@ test "a round trip runs from the request that the reply answers" {
 
 test "a server that answers both requests gets one vote, whichever answer comes first" {
   var round = open_round()
-  _ = round.ask_again(150)
+  round.ask_again(150)
   sooner = each(0, 1)
   expect round.receive(reply(7, 1, attempt: Attempt.all[sooner]), 160, 0) == :counted
   before = round

@@ -58,11 +58,13 @@ test "a line warns just when the node missed, and the short log hides no such ro
     is_wrong = misses(event.after, event.time)
     expect text.ends_with("  WRONG") == is_wrong
     expect text.ends_with("  WRONG until now") == (was_wrong and not is_wrong)
-    if event.what is not :woke(:polled(_)) | :received(_, _) and (was_wrong or is_wrong) {
+    if event.what is not :woke(:polled(_) | :asked_again(_, _)) | :received(_, _)
+        and (was_wrong or is_wrong) {
       expect is_notable(event)
     }
 
     if event.what is :woke(:refused(_, _) | :stepped(_, _)) { expect is_notable(event) }
+    if event.what is :woke(:asked_again(_, _)) { expect not is_notable(event) }
   }
 }
 

@@ -42,6 +42,7 @@ type Job =
   | crash(node: Int)
   | crash_at_random(node: Int)
   | wake(node: Int)
+  | ask_again(node: Int)
   | deliver_request(node: Int, server: Int, RoundId, Attempt)
   | deliver_reply(node: Int, Reply)
 
@@ -162,6 +163,7 @@ fn Cluster.perform(edit self, job: Job) -> Event? {
     :crash(index) => @crash(index)
     :crash_at_random(index) => @crash_at_random(index)
     :wake(index) => @wake(index)
+    :ask_again(index) => @ask_again(index)
     :deliver_reply(index, reply) => @deliver_reply(index, reply)
     :deliver_request(index, server, id, attempt) => {
       @serve(index, server, id, attempt)
@@ -203,10 +205,24 @@ fn Cluster.wake(edit self, index: Int) -> Event? {
   before = @status(index)
   step = @machines[index].wake(@now)
   if step is :idle { return none }  // This alarm was set before a crash.
-  if step is :polled(id) { @send_requests(index, id, :first) }
-  if step is :asked_again(id, _) { @send_requests(index, id, :second) }
+  if step is :polled(id) {
+    @send_requests(index, id, :first)
+    if @machines[index].retry_alarm() is some(due) { @jobs.add(due, :ask_again(index)) }
+  }
+
   @set_alarm(index)
-  if step is :asked_again(_, 0) { none } else { @event(index, :woke(step), before) }
+  @event(index, :woke(step), before)
+}
+
+// This is a job of its own, so that polls and closes keep their places even among jobs that tie.
+fn Cluster.ask_again(edit self, index: Int) -> Event? {
+  claim @is_right(result)
+
+  before = @status(index)
+  step = @machines[index].ask_again(@now)
+  :asked_again(id, _) = step else return none
+  @send_requests(index, id, :second)
+  @event(index, :woke(step), before)
 }
 
 fn Cluster.send_requests(edit self, index: Int, id: RoundId, attempt: Attempt) {

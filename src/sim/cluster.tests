@@ -1,7 +1,9 @@
 import /src/round { Verdict }
 import ./faults { Lie, RandomCrashes, Window }
 import ./model
-import ./plans { add_liars, add_passing_lies, events_of, harsh_plan, misled_plan, scripted_plan }
+import ./plans {
+  add_liars, add_passing_lies, draw_retry, events_of, harsh_plan, misled_plan, scripted_plan,
+}
 import ./script
 
 const second = 1_000_000
@@ -373,4 +375,72 @@ test "first replies that come after the second requests make no node wrong" {
   seen = events_of(plan)
   check_rules(plan, seen)
   expect count_replies(seen, :repeated) > 100 and not is_ever_wrong(seen)
+}
+
+// Returns when the node began each round, and when it closed each.
+fn rhythm_of(seen: [Event], node: Int) -> (List<Int>, List<Int>) {
+  own = seen.filter(event => event.node == node and event.what is :woke(_))
+  polls = own.filter(event => event.what is :woke(:polled(_)))
+  closes = own.filter(event => event.what is not :woke(:polled(_) | :asked_again(_, _)))
+  (polls.map(event => event.time), closes.map(event => event.time))
+}
+
+test "asking again moves no poll and no close" (seed: Int) {
+  var rng = random.new(seed)
+  plan = misled_plan(edit rng)
+  once = events_of(with_retry(plan, none))
+  twice = events_of(with_retry(plan, draw_retry(plan.config.wait, edit rng)))
+  for node in 0..plan.nodes { expect rhythm_of(twice, node) == rhythm_of(once, node) }
+  if not twice.any(event => event.what is :woke(:asked_again(_, _))) { expect twice == once }
+}
+
+test "a retry keeps even a poll that falls between two crashes at one instant" {
+  // With this seed, a random crash ties with the scripted one, and with an earlier life's alarm.
+  plan = Plan {
+    ..calm,
+    seed: 325_592,
+    duration: 51,
+    nodes: 1,
+    config: Config {
+      servers: 1,
+      drift_limit: 500_000,
+      poll_every: 55,
+      wait: 8,
+      retry: each(none, 7),
+    },
+    drift: 500_000,
+    faults: Faults {
+      crashes: [window("1@50us..50us")],
+      random_crashes: RandomCrashes { mean_uptime: 5, longest_downtime: 1 },
+    },
+  }
+
+  expect rhythm_of(events_of(plan), 0).0.last_items(4) == [41, 45, 50, 50]
+}
+
+test "the messages are just the requests that a node logs, and their replies" (seed: Int) {
+  var rng = random.new(seed), plan = scripted_plan(edit rng)
+  plan.config.retry = draw_retry(plan.config.wait, edit rng)
+
+  // Every reply that's sent then arrives, and is an event.
+  plan.conditions = Conditions { ..calm.conditions, delay: 0 }
+  plan.faults = Faults { cuts: plan.faults.cuts, outages: plan.faults.outages }
+  expected = events_of(plan).sum(event => match event.what {
+    :woke(_) if plan.faults.is_cut_off(event.node, event.time) => 0
+    :woke(:polled(_)) => plan.config.servers
+    :woke(:asked_again(_, asked)) => asked
+    :received(_, _) => 1
+    else => 0
+  })
+
+  expect run(plan, _ => {}).sent == expected
+}
+
+test "second requests are lost and repeated like any others" {
+  var plan = with_retry(Plan { ..calm, nodes: 1, duration: 2 * second }, 300_000)
+  plan.faults.cuts = [window("1@..300ms")]
+  plan.conditions.repeat = 100.0
+  expect run(plan, _ => {}) == Traffic { sent: 9, repeated: 9 }
+  plan.conditions.loss = 100.0
+  expect run(plan, _ => {}) == Traffic { sent: 3, lost: 3 }
 }

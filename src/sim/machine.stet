@@ -180,6 +180,11 @@ pub fn Machine.wake(edit self, now: Int) -> Step {
   step
 }
 
+pub fn Machine.ask_again(edit self, now: Int) -> Step {
+  edit running = @running else return :idle
+  running.ask_again(@clock.read(now))
+}
+
 // Returns none if the node is down.
 pub fn Machine.receive(edit self, reply: Reply, now: Int) -> Verdict? {
   // An honest server's vote is right, however long its reply took and however often it's repeated.
@@ -198,11 +203,13 @@ pub fn Machine.receive(edit self, reply: Reply, now: Int) -> Verdict? {
   running.receive(reply, @clock.read(now))
 }
 
-// Returns the true time at which the node next has something to do.
+// Returns the true time at which the node next closes a round or polls.
 pub fn Machine.alarm(self) -> Int {
   running = @running else panic("only a running node has an alarm")
   @clock.reaches(running.alarm())
 }
+
+pub fn Machine.retry_alarm(self) -> Int? { @clock.reaches(try @running?.retry_alarm()) }
 
 pub fn Machine.awaits(self, server: Int) -> Bool {
   @running is some(running) and running.awaits(server)

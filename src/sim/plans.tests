@@ -1,5 +1,6 @@
 // Draws plans for generated tests, and runs them.
 import random
+import /src/drift { Ticks }
 import /src/node { Config }
 import ./cluster { Plan }
 import ./events { Event }
@@ -29,6 +30,7 @@ pub fn harsh_plan(edit rng: random.Rng) -> Plan {
       drift_limit,
       poll_every: wait + rng.below(5) * unit,
       wait,
+      retry: if rng.chance(0.5) { draw_retry(wait, edit rng) } else { none },
     },
     drift: drift_limit,
     margin: rng.below(3) * unit,
@@ -46,6 +48,12 @@ pub fn harsh_plan(edit rng: random.Rng) -> Plan {
       },
     },
   }
+}
+
+// Often draws the soonest or the latest that's allowed. A wait of one tick has no room for any.
+pub fn draw_retry(wait: Int, edit rng: random.Rng) -> Ticks? {
+  if wait == 1 { return none }
+  if rng.chance(0.3) { [1, wait - 1][rng.below(2)] } else { rng.between(1, wait - 1) }
 }
 
 // Makes the first servers lie by about a round trip, so that they often overlap the honest ones.
