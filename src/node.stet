@@ -112,6 +112,8 @@ pub fn Node.retry_alarm(self) -> Ticks? {
 
 // Says whether a round is open, and the server has no vote in it yet.
 pub fn Node.awaits(self, server: Int) -> Bool {
+  claim result == (@open_round is some(current) and not current.has_voted(server))
+
   @open_round is some(current) and current.votes[server] is none
 }
 
@@ -151,6 +153,32 @@ pub fn Node.receive(edit self, reply: Reply, now: Ticks) -> Verdict {
 }
 
 pub fn Node.ask_again(edit self, now: Ticks) -> Step {
+  // A node asks again once in a round, from `retry` after its start, if any server is silent.
+  claim (result is :asked_again(_, _))
+    == (old @open_round is some(current)
+      and current.resent is none
+      and @config.retry is some(after)
+      and current.sent + after <= now < current.sent + @config.wait
+      and any cast in current.votes { cast is none })
+
+  // It notes when it did, and otherwise the round is as it was.
+  claim if result is :asked_again(id, servers) {
+    old @open_round is some(before)
+      and @open_round is some(after)
+      and after.resent == now
+      and (after.id, after.sent, after.deadline) == (before.id, before.sent, before.deadline)
+      and after.votes == before.votes
+      and id == before.id
+      and servers == before.votes.count(cast => cast is none)
+  } else {
+    result is :idle and self == old self
+  }
+
+  claim @knows_the_same_as(old self) and @is_synced == old @is_synced
+
+  // Asking again moves neither the round's close nor the next poll.
+  claim @alarm() == (old self).alarm() and @next_poll == old @next_poll
+
   due = @retry_alarm() else return :idle
   edit current = @open_round else return :idle
   silent = @config.servers - current.replies()
@@ -188,6 +216,7 @@ pub fn Node.wake(edit self, now: Ticks, edit storage: Disk) -> Step {
       and @open_round is some(opened)
       and opened.id == id
       and opened.sent == now
+      and opened.resent is none
       and every cast in opened.votes { cast is none }
   }
 

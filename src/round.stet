@@ -21,6 +21,8 @@ pub type Round {
   pub readonly deadline: Ticks,
   pub readonly votes: List<Estimate?>,  // One for each configured server.
 }
+  // A round has one second asking at most.
+  claim every method { old @resent is none or @resent == old @resent }
   // A vote that's been cast is never replaced, and no server is added or dropped.
   claim every method {
     @votes.size == (old @votes).size
@@ -36,7 +38,7 @@ pub fn Round.new(id: RoundId, servers: Size, sent: Ticks, deadline: Ticks) -> Ro
 }
 
 pub fn Round.ask_again(edit self, now: Ticks) {
-  require @resent is none
+  proved require @resent is none
 
   @resent = now
 }

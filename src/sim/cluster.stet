@@ -226,6 +226,15 @@ fn Cluster.ask_again(edit self, index: Int) -> Event? {
 }
 
 fn Cluster.send_requests(edit self, index: Int, id: RoundId, attempt: Attempt) {
+  proved require 0 <= index < @machines.size and @machines[index].has_asked(id, attempt)
+
+  // No request goes to a server that has voted.
+  claim before Cluster.send(sender, job) {
+    job is :deliver_request(_, server, _, _)
+      and sender.machines[index].open_round() is some(current)
+      and not current.has_voted(server)
+  }
+
   if @plan.faults.is_cut_off(index, @now) { return }
   for server in 0..@plan.config.servers {
     if @machines[index].awaits(server) { @send(:deliver_request(index, server, id, attempt)) }

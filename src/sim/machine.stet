@@ -2,11 +2,11 @@
 // `now` is always the true time, and the node only sees what the clock makes of it.
 part proofs/machine
 
-import /src/disk { Disk }
+import /src/disk { Disk, RoundId }
 import /src/drift { million }
 import /src/estimate { Estimate }
 import /src/node { Config, Node, Step }
-import /src/round { Reply, Round, Verdict }
+import /src/round { Attempt, Reply, Round, Verdict }
 import ./events { Status }
 import ./faults { Faults }
 import ./oscillator { Oscillator, RateError }
@@ -17,10 +17,18 @@ pub type Machine {
   pub readonly running: Node? = none,  // The node's memory, which is none while it's down.
   boots_awaited: Int = 1,  // Crashes may overlap, and the node stays down until the last one ends.
   pub readonly polled_at: ProofOnly<Int> = proof_only(0),  // The true time of the last poll.
+  pub readonly retried_at: ProofOnly<Int> = proof_only(0),  // And of the last second asking.
 }
+  claim if @open_round() is some(current) { @storage.issued.has(current.id) }
   // Not even a crash makes the disk forget a round, or changes the clock's rate.
   claim every method {
     (old @storage).issued.is_prefix_of(@storage.issued) and @clock.error == old @clock.error
+  }
+  // A request that's been made stays made, so it can't be made afresh.
+  claim every method {
+    every id: RoundId, attempt: Attempt {
+      if (old self).has_asked(id, attempt) { @has_asked(id, attempt) }
+    }
   }
   // A reply that's on its way can never pass for an answer to a later poll, even after a restart.
   claim every method {
@@ -70,7 +78,8 @@ pub spec fn Machine.is_sound(self, script: Faults, config: Config, now: Int) -> 
     and (running.open_round is not some(current) or @is_round_sound(current, script, config, now))
 }
 
-// Says whether the round began at the last poll, and each honest server's vote was right.
+// Says whether the round began at the last poll, knows when it asked again, and each honest
+// server's vote was right.
 pub spec fn Machine.is_round_sound(
   self,
   current: Round,
@@ -80,6 +89,8 @@ pub spec fn Machine.is_round_sound(
 ) -> Bool {
   @clock.booted_at <= @polled_at <= now
     and @clock.ticks_at(@polled_at) == current.sent
+    and (current.resent is not some(resent)
+      or (@polled_at <= @retried_at <= now and @clock.ticks_at(@retried_at) == resent))
     and every server, cast in current.votes {
       if cast is some(known) and is_honest_in_round(script, config, server, @polled_at) {
         was_right(known, @clock, now)
@@ -99,13 +110,28 @@ pub spec fn Machine.has_honest_quorum(self, script: Faults, config: Config) -> B
   2 * voters > config.servers
 }
 
-// Says whether a server could have sent this reply by now. It answers a poll from one of the node's
-// lives. If that's the open round's, the reading was taken since, and was either right or a lie.
+// Says whether the node has made this request, in one of its lives. Once a round is over, it no
+// longer matters which attempts it had.
+pub spec fn Machine.has_asked(self, id: RoundId, attempt: Attempt) -> Bool {
+  @storage.issued.has(id)
+    and not (@open_round() is some(current)
+      and current.id == id
+      and attempt is :second
+      and current.resent is none)
+}
+
+// The true time at which the open round made this attempt.
+pub spec fn Machine.asked_at(self, attempt: Attempt) -> Int {
+  if attempt is :first { @polled_at } else { @retried_at }
+}
+
+// Says whether a server could have sent this reply by now. It answers a request that the node has
+// made. If that's the open round's, the reading was taken since, and was either right or a lie.
 pub spec fn Machine.is_genuine(self, reply: Reply, script: Faults, now: Int) -> Bool {
-  if not @storage.issued.has(reply.round) { return false }
+  if not @has_asked(reply.round, reply.attempt) { return false }
   current = @open_round() else return true
   current.id != reply.round or any read_at: Int {
-    @polled_at <= read_at <= now
+    @asked_at(reply.attempt) <= read_at <= now
       and (reply.reading.is_true_at(read_at) or script.is_lying(reply.server, read_at))
   }
 }
@@ -181,8 +207,18 @@ pub fn Machine.wake(edit self, now: Int) -> Step {
 }
 
 pub fn Machine.ask_again(edit self, now: Int) -> Step {
+  claim result is :idle or (result is :asked_again(id, _) and @has_asked(id, :second))
+
+  // No round asks again twice, in any of the node's lives.
+  claim if result is :asked_again(id, _) { not (old self).has_asked(id, :second) }
+  claim every script: Faults, config: Config {
+    if (old self).is_sound(script, config, now) { @is_sound(script, config, now) }
+  }
+
   edit running = @running else return :idle
-  running.ask_again(@clock.read(now))
+  step = running.ask_again(@clock.read(now))
+  if step is :asked_again(_, _) { @retried_at = proof_only(now) }
+  step
 }
 
 // Returns none if the node is down.
@@ -195,6 +231,10 @@ pub fn Machine.receive(edit self, reply: Reply, now: Int) -> Verdict? {
   } by {
     if (old self).open_round() is some(current) {
       oscillator.stays_in_limit(@clock, config.drift_limit, @polled_at, now)
+      if current.resent is not none {
+        oscillator.stays_in_limit(@clock, config.drift_limit, @retried_at, now)
+      }
+
       timely_is_within_round(config, @clock.ticks_at(now) - current.sent, now - @polled_at)
     }
   }

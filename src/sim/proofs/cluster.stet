@@ -1,11 +1,11 @@
 // What stays true of a cluster from one job to the next, so that no node is ever wrong.
 part of cluster
 
-// A message in flight comes from a poll that its node really made.
+// A message in flight comes from a request that its node really made.
 spec fn Job.is_genuine(self, machines: [Machine], script: Faults, now: Int) -> Bool {
   match self {
-    :deliver_request(index, _, id, _) =>
-      0 <= index < machines.size and machines[index].storage.issued.has(id)
+    :deliver_request(index, _, id, attempt) =>
+      0 <= index < machines.size and machines[index].has_asked(id, attempt)
     :deliver_reply(index, reply) =>
       0 <= index < machines.size and machines[index].is_genuine(reply, script, now)
     :boot(_) | :crash(_) | :crash_at_random(_) | :wake(_) | :ask_again(_) => true
