@@ -74,6 +74,7 @@ proof fn contender_has_a_vote(votes: [Interval?], time: Int) {
       any vote in votes { backs(vote, time) }
     }
   } by {
+    // Two majorities share a server, and one that backs the agreed time isn't silent.
     counts_overlap(votes, vote => backs(vote, agreed), vote => vote is none or backs(vote, time))
   }
 }
