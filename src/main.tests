@@ -520,3 +520,12 @@ test "a second request meets its own moment's lie, and isn't in the short log" w
     }
   })
 }
+
+test "on a lossy day, asking again buys and costs what the README says" with scenarios {
+  with_tool(() => {
+    for (retry, holdover, sent) in [("", "55.0%", 46_638), ("--retry 500ms", "13.3%", 71_479)] {
+      lines = run_command("-q --nodes 1 --duration 24h --loss 30 {retry}").stdout.lines()
+      expect lines[5].words().get(2) == holdover and lines[7].starts_with("Messages: {sent} sent")
+    }
+  })
+}
