@@ -8,7 +8,7 @@ import ./sim/network { Conditions, Percent }
 
 type Period = Duration where 0s < it <= faults.longest, "has to be above 0s, and at most 100 years"
 
-// A round can put nodes * servers messages in flight at once, and those have to fit in memory.
+// Each asking can put nodes * servers messages in flight at once, and those have to fit in memory.
 type Count = Int where 1 <= it <= 1000
 
 // Simulates nodes that find the time by a majority vote of unreliable servers.

@@ -68,7 +68,6 @@ proof fn contender_has_a_vote(votes: [Interval?], time: Int) {
   require could_have_majority(votes, time)
   claim any vote in votes { backs(vote, time) }
 
-  // Two majorities share a server, and that one isn't silent.
   prove every agreed: Int {
     if has_majority(votes, agreed) {
       any vote in votes { backs(vote, time) }
