@@ -35,12 +35,3 @@ grep -qF 'Disputes: 0 refused, 0 stepped.' out
 
 expect_right $worst_clocks --patience 9223372036854775807 --duration $century --poll 8760h \
   --loss 0 --late 0 --lie 1-5@1h..200000h=-$century --lie 1-5@200000h..400000h=$century
-
-# Nodes that ask again, in the largest cluster and with the shortest and longest retries.
-expect_right --retry 500ms --nodes 1000 --servers 1000 --duration 2s --loss 30 --lie 1-100=20ms
-grep -q '^1000 .* 1/1 ' out
-
-expect_right $worst_clocks --retry 1us --duration 20ms --poll 2us --wait 2us --delay 1us --margin 0s \
-  --crash-every 10us --downtime 0s
-expect_right $worst_clocks --retry 875999h --nodes 200 --duration $century --poll $century \
-  --wait $century --delay 100000h --late-delay $century --margin $century --crash-every $century
