@@ -47,3 +47,53 @@ These follow the rules in NOTES.md, but could mislead a user.
      --drift 2 --drift-limit 0 --wait 1ms --poll 8s --duration 4s`, the node is 1us out for the last
      quarter of the run. The verdict says WRONG, and the `wrong` column says 0.0%.
    - Six of the random runs exited with 1 with no WRONG line in the short log. Only `-v` had one.
+
+## 2027-01-06, a second review, at 283ed45
+No new bug. The two above are still there, since no code has changed.
+
+### What was tried
+This looked where the first review didn't.
+- 10,000 one-node runs against a separate model that steps through every microsecond, with drifting
+  clocks, every scripted fault, `--patience` and `--retry`, on a network with no loss or delay. The
+  interval at every close matched exactly, and so did `widest`, `typical` and `Disputes:`. The
+  timeline, `wrong` and the exit code matched to within README.md's 3 microseconds.
+- 4,000 runs on lossy networks, from microseconds to years long, each beside variants that should
+  agree with it: `-q`, `-v` and the short log; twice the duration; and each fault given twice, cut
+  into touching halves, or given for one node or server at a time. `--retry` moved no poll or close,
+  and `--patience` changed no message or crash.
+- The rates of losses, repeats, hold-ups and random crashes, and the spread of the clocks, over
+  1,000 nodes. They're what the options ask for.
+- About 90 odd spellings of times, windows, lies and other options, and closed or full outputs. Less
+  than a microsecond is rounded down in a window or a lie, and refused in a plain time option.
+- Time and memory with 1,000 lies, 1,000 crash windows, millions of restarts, and millions of
+  messages in flight. The worst were 20 s and 580 MB, and an ordinary year stays under 15 MB.
+
+### For the owner to decide
+None of these makes a node wrong while most servers are honest and its clock is within the limit.
+
+1. **Replies that contradict each other can count as a majority.** Votes are widened for drift until
+   the round closes, and only then compared. So a longer `--wait` or a higher `--drift-limit` makes
+   servers agree that didn't when they replied. Neither README.md nor NOTES.md says so.
+   - `tmp/main -q --nodes 1 --servers 3 --duration 1h --poll 5m --lie 2=150ms --lie 3=300ms` agrees
+     in 0 of 12 rounds, and says that the time is unknown. With `--wait 5m` it has the same 33
+     votes, agrees in 9, and is wrong for 60.5% of the hour.
+   - Should votes have to overlap as they arrive, or should NOTES.md give this rule?
+2. **A synced node's time can jump back by nearly half a second, with no liar and no warning.**
+   NOTES.md allows a wider interval to replace the old one, and the default network is enough.
+   - In `tmp/main -v --nodes 1 --duration 24h`, the round that closes at 23:23:41.546921 takes the
+     node from ±27.716ms to ±478.130ms, and puts the time that it shows back by 458 ms. Holding over
+     would have been 17 times as sharp. The short log has no line for it.
+   - That day has 55 rounds that more than double the uncertainty. With `--patience 3` it has none.
+3. **`wrong` can say 0.0% for a large miss in a long run,** and not just for the microsecond ones
+   above. `tmp/main -q --nodes 1 --duration 7d --lie 3-5@1h..1h4m=+1h` leaves the node an hour out
+   for minutes. The verdict and the timeline show it, but the table's 0.0% is also what a node that
+   was never wrong gets.
+4. **A fault that starts after the run ends is ignored without a word.**
+   `tmp/main -q --nodes 1 --lie 1-5@15m..20m=+2s` exits with 0 and says that no node missed the true
+   time, since the default run is 10 minutes. A server that isn't there is refused.
+5. **An interval's early end widens more than the drift limit calls for.** It gets the slowest
+   clock's allowance, though only a fast clock can move it. README.md's "widened only as far as its
+   round trip and the drift limit call for" could be read to rule that out.
+   - `tmp/main --nodes 1 --margin 0s --delay 0s --loss 0 --late 0 --repeat 0 --drift 0
+     --drift-limit 100000 --poll 2h --duration 1h` ends at ±400.001s. Only 3,273 to 4,000 s can have
+     passed, which is ±364s. At the default limit the excess is just 7 ms in a day of holdover.
