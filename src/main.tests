@@ -529,3 +529,42 @@ test "on a lossy day, asking again buys and costs what the README says" with sce
     }
   })
 }
+
+fn expect_too_late(arguments: Str, option: Str) {
+  result = run_command(arguments)
+  expect result.exit_code == 2 and result.stdout == ""
+  expect result.stderr.contains(option) and result.stderr.contains("--duration")
+}
+
+test "a fault that the run would never reach is refused" with scenarios {
+  with_tool(() => {
+    expect_too_late("-q --nodes 1 --lie 1-5@15m..20m=+2s", "--lie")
+    expect_too_late("--nodes 1 --duration 1m --crash 1@1m..", "--crash")
+    expect_too_late("--outage 1@10s..20s --outage 2@2m.. --duration 90s", "--outage")
+    expect_too_late("--cut 1@10m..", "--cut")
+  })
+}
+
+test "a fault may start in the last microsecond, and end after the run" with scenarios {
+  with_tool(() => {
+    expect run_command("{exact} --duration 20s --crash 1@19.999999s..1h") == CommandResult {
+      stdout: """
+        0:00:00.000000  node 1  unknown                             booted, with a clock 0 ppm fast
+        0:00:01.000000  node 1  synced   0:00:01.000001 ±0.205ms    majority: 5 of 5 replied
+        0:00:19.999999  node 1  down                                crashed
+        0:00:20.000000  node 1  down                                end of the run
+
+              0:00:00.000000                                0:00:20.000000
+           1  ???========================================================x
+              = synced   ~ holdover   ? unknown   x down   ! wrong
+
+        node  synced  holdover  unknown  down  crashes  agreed  votes  repeated  stale    widest   typical  wrong
+           1   95.0%      0.0%     5.0%  0.0%        1     2/2     10         0      0  ±3.405ms  ±0.205ms   0.0%
+
+        Messages: 20 sent, 0 lost, 0 repeated, 0 held up.
+        No node claimed an interval that missed the true time.
+
+        """,
+    }
+  })
+}
