@@ -9,6 +9,9 @@ import ./report/summary { Summary }
 import ./report/timeline { Timeline }
 import ./sim/cluster
 
+// No run gives an all-clear for a scripted fault that it ends too soon to meet.
+claim before cluster.run(plan, _) { plan.faults.all_start_before(plan.duration) }
+
 fn main() -> u8 {
   chosen = cli.read<Options>("clockvote") catch e { return cli.report(e) }
   plan = chosen.plan()

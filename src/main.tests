@@ -568,3 +568,22 @@ test "a fault may start in the last microsecond, and end after the run" with sce
     }
   })
 }
+
+test "only its start makes a fault too late, whatever the options' order" with scenarios {
+  with_tool(() => {
+    (option, offset) = each(("--crash", ""), ("--cut", ""), ("--outage", ""), ("--lie", "=1s"))
+    for start in [0, 9, 10, 11] {
+      for end in ["{start}us", "1h", ""] {
+        fault = "{option} 1@{start}us..{end}{offset}"
+        others = "--duration 10us {option} 2{offset}"
+        for arguments in ["{fault} {others}", "{others} {fault}"] {
+          if start < 10 {
+            expect run_command(arguments).exit_code == 0
+          } else {
+            expect_too_late(arguments, option)
+          }
+        }
+      }
+    }
+  })
+}

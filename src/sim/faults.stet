@@ -74,6 +74,13 @@ pub data Faults {
   lies: List<Lie> = [],
 }
 
+pub spec fn Faults.all_start_before(self, end: Int) -> Bool {
+  every window in @crashes { window.start.micros() < end }
+    and every window in @cuts { window.start.micros() < end }
+    and every window in @outages { window.start.micros() < end }
+    and every lie in @lies { lie.window.start.micros() < end }
+}
+
 pub fn Faults.is_cut_off(self, node: Int, now: Int) -> Bool {
   @cuts.any(window => window.covers(node, now))
 }
