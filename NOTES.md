@@ -21,6 +21,7 @@ None.
 9. `--patience` changes no poll, message or crash. A seed gives the same ones either way.
 10. A node asks a server at most twice in a round, and never once it has that server's vote.
 11. Asking again never moves a round's close or the next poll.
+12. A run never starts with a scripted fault that begins at or after its end.
 
 ## Other rules
 - A node polls as soon as it boots, and then every `--poll` by its own clock.

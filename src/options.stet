@@ -45,7 +45,11 @@ pub data Options {
     crash.all(window => window.last <= nodes), "--crash names a node that isn't there",
     cut.all(window => window.last <= nodes), "--cut names a node that isn't there",
     outage.all(window => window.last <= servers), "--outage names a server that isn't there",
-    lie.all(told => told.window.last <= servers), "--lie names a server that isn't there"
+    lie.all(told => told.window.last <= servers), "--lie names a server that isn't there",
+    crash.all(window => window.start < duration), "--crash has to start before --duration is up",
+    cut.all(window => window.start < duration), "--cut has to start before --duration is up",
+    outage.all(window => window.start < duration), "--outage has to start before --duration is up",
+    lie.all(told => told.window.start < duration), "--lie has to start before --duration is up"
 
 pub Options is cli.Cli {
   patience as "--patience N",
