@@ -587,3 +587,48 @@ test "only its start makes a fault too late, whatever the options' order" with s
     }
   })
 }
+
+test "the table doesn't clear a node that was an hour out for minutes of a week" with scenarios {
+  with_tool(() => {
+    expect run_command("-q --nodes 1 --duration 7d --lie 3-5@1h..1h4m=+1h") == CommandResult {
+      exit_code: 1,
+      stdout: """
+              0:00:00.000000                              168:00:00.000000
+           1  !~~~~~~~~~~~~~~~~~~~~~~~~~~~~~~~~~~~~~~~~~~~~~~~~~~~~~~~~~~~
+              = synced   ~ holdover   ? unknown   x down   ! wrong
+
+        node  synced  holdover  unknown  down  crashes       agreed   votes  repeated  stale      widest    typical  wrong
+           1   92.9%      7.1%     0.0%  0.0%        0  35130/37802  148464     13996   6505  ±481.330ms  ±28.189ms  <0.1%
+
+        Messages: 367790 sent, 36715 lost, 16670 repeated, 6962 held up.
+        WRONG: node 1's interval missed the true time, first seen at 1:00:16.851710.
+
+        """,
+    }
+  })
+}
+
+test "the table tells a small share from a smaller one, and both from no miss" with scenarios {
+  with_tool(() => {
+    script = "--lie 1-5@30s..40s=+2s --crash 2@38s..41s --cut 3@30s..40s"
+    expect run_command("{exact} --nodes 3 -q --duration 6h {script}") == CommandResult {
+      exit_code: 1,
+      stdout: """
+              0:00:00.000000                                6:00:00.000000
+           1  !===========================================================
+           2  !===========================================================
+           3  ?===========================================================
+              = synced   ~ holdover   ? unknown   x down   ! wrong
+
+        node  synced  holdover  unknown  down  crashes     agreed  votes  repeated  stale    widest   typical  wrong
+           1  100.0%      0.0%     0.0%  0.0%        0  1350/1350   6750         0      0  ±3.405ms  ±0.205ms   0.1%
+           2  100.0%      0.0%     0.0%  0.0%        1  1351/1351   6755         0      0  ±3.405ms  ±0.205ms  <0.1%
+           3   99.9%      0.1%     0.0%  0.0%        0  1349/1350   6745         0      0  ±6.606ms  ±0.208ms   0.0%
+
+        Messages: 40500 sent, 0 lost, 0 repeated, 0 held up.
+        WRONG: node 1's interval missed the true time, first seen at 0:00:33.000000.
+
+        """,
+    }
+  })
+}

@@ -99,6 +99,14 @@ test "events at one instant add nothing to wrong" {
   expect summary.cell("wrong") == "100.0%"
 }
 
+test "wrong shows a miss of one microsecond that lasts no time" {
+  var summary = Summary.new(1)
+  summary.see(5, :woke(:agreed(1)), :up(:unknown), synced(6, 9))
+  summary.see(5, :crashed, synced(6, 9), :down)
+  summary.see(10, :ended, :down, :down)
+  expect summary.cell("wrong") == "<0.1%" and summary.cell("synced") == "0.0%"
+}
+
 test "wrong is the time for which the model of a node misses" (seed: Int) {
   // The run has to be short enough to ask the model about every microsecond.
   var rng = random.new(seed), plan = plans.misled_plan(edit rng)
