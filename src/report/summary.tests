@@ -3,8 +3,10 @@ import /src/disk { RoundId }
 import /src/estimate { Reading }
 import /src/round { Reply }
 import /src/sim/events { Happening }
+import /src/sim/faults { Window }
 import /src/sim/model
 import /src/sim/plans
+import ./timeline { Timeline }
 
 fn synced(earliest: Int, latest: Int) -> Status { :up(:synced(Interval { earliest, latest })) }
 fn holdover(earliest: Int, latest: Int) -> Status { :up(:holdover(Interval { earliest, latest })) }
@@ -129,4 +131,30 @@ test "wrong is the time for which the model of a node misses" (seed: Int) {
   }
 
   expect surely <= summary.tallies[0].wrong <= maybe
+}
+
+test "the table, the timeline and the verdict agree on who missed" (seed: Int) {
+  // The nodes go down for good, and the run may go on, so that their misses are shares of any size.
+  var rng = random.new(seed), plan = plans.misled_plan(edit rng)
+  plan.config.patience = each(none, 1)
+  plan.faults.crashes.push(Window { first: 1, last: plan.nodes, start: (plan.duration - 1) * 1us })
+  scale = each(1, 500, 1_000_000)
+  plan.duration *= scale
+  if edit plan.faults.random_crashes is some(crashes) { crashes.mean_uptime *= scale }
+
+  seen = plans.events_of(plan)
+  var summary = Summary.new(plan.nodes), chart = Timeline.new(plan.nodes, plan.duration)
+  for event in seen {
+    summary.add(event)
+    chart.add(event)
+  }
+
+  report = summary.text(Traffic {})
+  for node in 0..plan.nodes {
+    has_missed = seen.any(event => event.node == node and event.is_wrong())
+    expect report.lines()[node + 1].ends_with(" 0.0%") == not has_missed
+    expect chart.text().lines()[node + 1].contains("!") == has_missed
+  }
+
+  expect report.contains("WRONG") == seen.any(event => event.is_wrong())
 }
