@@ -22,6 +22,8 @@ None.
 10. A node asks a server at most twice in a round, and never once it has that server's vote.
 11. Asking again never moves a round's close or the next poll.
 12. A run never starts with a scripted fault that begins at or after its end.
+13. A node's `wrong` is `0.0%` exactly when its timeline has no `!`, and the verdict is WRONG exactly
+    when some node's `wrong` isn't `0.0%`.
 
 ## Other rules
 - A node polls as soon as it boots, and then every `--poll` by its own clock.
@@ -63,7 +65,7 @@ None.
 - `typical` is the mean uncertainty just after a round closes, over all the rounds that leave the
   node with an interval. Only the mean is rounded, and upward.
 - `wrong` is the share of the run in which the node's interval missed, as the timeline finds it. A
-  miss that lasts no time is drawn, but adds nothing to the share.
+  miss that lasts no time adds nothing to the share, but is drawn, and turns `0.0%` into `<0.1%`.
 - The verdict looks only at events, so its "first seen" can be long after a miss began.
 - A synced node's interval widens between rounds too. Holdover begins when a round fails or its
   offer is refused, and has no time limit.

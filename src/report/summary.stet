@@ -13,7 +13,8 @@ type Tally {
   holdover: Int = 0,
   unknown: Int = 0,
   down: Int = 0,
-  wrong: Int = 0,  // This time is also in `synced` or `holdover`.
+  wrong: Int = 0,            // This time is also in `synced` or `holdover`.
+  has_missed: Bool = false,  // A miss may last no time, so `wrong` doesn't tell.
   crashes: Int = 0,
   agreed: Int = 0,
   refused: Int = 0,
@@ -40,6 +41,7 @@ pub fn Summary.add(edit self, event: Event) {
 fn Tally.add(edit self, event: Event) {
   elapsed = event.time - @since
   @wrong += @time_wrong_until(event)
+  if event.is_wrong() { @has_missed = true }
   @since = event.time
   @span = event.after.span()
   match event.before {
@@ -105,7 +107,7 @@ fn Tally.row(self, number: Int) -> List<Text> {
     "{@stale}",
     @widest.map(width => units.uncertainty_text(width)) else "-",
     @mean_width().map(width => units.uncertainty_text(width)) else "-",
-    @share(@wrong),
+    @wrong_share(),
   ]
 }
 
@@ -115,6 +117,12 @@ fn Tally.mean_width(self) -> Int? {
 }
 
 fn Tally.share(self, time: Int) -> Text { "{(100.0 * F64(time) / F64(@since)).to_fixed(1)}%" }
+
+// Only a node that never missed gets 0.0%.
+fn Tally.wrong_share(self) -> Text {
+  share = @share(@wrong)
+  if @has_missed and share == "0.0%" { "<0.1%" } else { share }
+}
 
 // Call this once the run has ended.
 pub fn Summary.text(self, traffic: Traffic, shows_disputes: Bool = false) -> Text {
