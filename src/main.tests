@@ -632,3 +632,30 @@ test "the table tells a small share from a smaller one, and both from no miss" w
     }
   })
 }
+
+test "a random crash that begins as a scripted one ends is the same crash" with scenarios {
+  with_tool(() => {
+    crashes = "--crash-every 1m --crash 1@20s..30.603073s"
+    expect run_command("--nodes 1 --duration 1m {crashes}") == CommandResult {
+      stdout: """
+        0:00:00.000000  node 1  unknown                             booted, with a clock 41 ppm fast
+        0:00:00.999960  node 1  synced   0:00:00.995910 ±20.882ms   majority: 4 of 5 replied
+        0:00:20.000000  node 1  down                                crashed
+        0:00:34.002858  node 1  unknown                             booted, with a clock 41 ppm fast
+        0:00:35.002818  node 1  synced   0:00:35.014099 ±27.633ms   majority: 4 of 5 replied
+        0:01:00.000000  node 1  synced   0:01:00.005376 ±29.337ms   end of the run
+
+              0:00:00.000000                                0:01:00.000000
+           1  ?===================xxxxxxxxxxxxxxx?========================
+              = synced   ~ holdover   ? unknown   x down   ! wrong
+
+        node  synced  holdover  unknown   down  crashes  agreed  votes  repeated  stale     widest    typical  wrong
+           1   73.3%      0.0%     3.3%  23.3%        1     4/4     17         1      0  ±30.833ms  ±25.061ms   0.0%
+
+        Messages: 39 sent, 3 lost, 1 repeated, 0 held up.
+        No node claimed an interval that missed the true time.
+
+        """,
+    }
+  })
+}
