@@ -185,6 +185,52 @@ test "a node stays down when one crash begins as another ends, whichever is give
   expect times_of(seen, what => what is :booted(_)) == [0, 30]
 }
 
+// Returns the start and end of each of a node's crashes. The run's end cuts the last one short.
+fn downtimes_of(seen: [Event], node: Int) -> List<(Int, Int)> {
+  own = seen.filter(event => event.node == node)
+  var downtimes = List<(Int, Int)>()
+  for at, event in own {
+    if event.what is :crashed { downtimes.push((event.time, own[at + 1].time)) }
+  }
+
+  downtimes
+}
+
+// Joins the stretches that overlap or touch.
+fn joined(stretches: [(Int, Int)]) -> List<(Int, Int)> {
+  var whole = List<(Int, Int)>()
+  for (start, end) in stretches.sorted() {
+    if whole.last() is some((earlier_start, earlier_end)) and start <= earlier_end {
+      whole[whole.size - 1] = (earlier_start, max(earlier_end, end))
+    } else {
+      whole.push((start, end))
+    }
+  }
+
+  whole
+}
+
+test "crashes are one exactly when they overlap or touch, scripted or random" (seed: Int) {
+  var rng = random.new(seed), plan = harsh_plan(edit rng)
+  unscripted = events_of(plan)
+  var crashes = List.filled_by(plan.nodes, node => downtimes_of(unscripted, node))
+
+  // A script moves no random crash, so its windows can begin and end on their edges, or just off.
+  edges = crashes.flat_map(own => own.map(crash => crash.0) + own.map(crash => crash.1)) + [0]
+  times = edges.flat_map(edge => [edge - 1, edge, edge + 1]).filter(at => 0 <= at < plan.duration)
+  for _ in 0..rng.between(1, 8) {
+    node = rng.below(plan.nodes)
+    end = times[rng.below(times.size)]
+    start = min(times[rng.below(times.size)], end)
+    crashes[node].push((start, end))
+    plan.faults.crashes.push(window("{node + 1}@{start}us..{end}us"))
+  }
+
+  seen = events_of(plan)
+  check_rules(plan, seen)
+  for node, own in crashes { expect downtimes_of(seen, node) == joined(own) }
+}
+
 test "random crashes come at about the rate that was asked for" {
   random_crashes = RandomCrashes { mean_uptime: second / 2, longest_downtime: 0 }
   seen = events_of(Plan { ..calm, faults: Faults { random_crashes } })
