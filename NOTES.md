@@ -24,6 +24,7 @@ None.
 12. A run never starts with a scripted fault that begins at or after its end.
 13. A node's `wrong` is `0.0%` exactly when its timeline has no `!`, and the verdict is WRONG exactly
     when some node's `wrong` isn't `0.0%`.
+14. Crashes that overlap or touch count as one, whether they're scripted or random.
 
 ## Other rules
 - A node polls as soon as it boots, and then every `--poll` by its own clock.
@@ -77,8 +78,8 @@ None.
   that. It answers a repeated request again, with a new reading.
 - A fault's window includes its start and not its end. An outage beats a lie, and of overlapping
   lies the last one given wins.
-- Crashes that overlap or touch count as one, and the node stays down until all of them end. A crash
-  that ends as it starts restarts the node at once. Every node boots at time 0, even if a crash then
-  takes it straight down.
+- A node stays down until all of the crashes that count as one have ended. A crash that ends as it
+  starts restarts the node at once. Every node boots at time 0, even if a crash then takes it
+  straight down.
 - A node that's cut off neither sends nor receives, but requests that it had already sent go on. The
   count of lost messages is only those that `--loss` dropped.

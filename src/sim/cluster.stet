@@ -52,6 +52,7 @@ type Cluster {
   network: Network,
   server_rng: random.Rng,
   crash_rng: random.Rng,
+  next_random_crash: List<Int?>,  // When each node's is due.
   jobs: Agenda<Job>,
   now: Int = 0,
 }
@@ -116,6 +117,7 @@ fn Cluster.new(plan: Plan) -> Cluster {
     network: Network.new(plan.conditions, Stream.network.rng(plan.seed)),
     server_rng: Stream.servers.rng(plan.seed),
     crash_rng: Stream.crashes.rng(plan.seed),
+    next_random_crash: List.filled(plan.nodes, none),
     jobs,
   }
 }
@@ -140,8 +142,9 @@ fn Cluster.schedule_random_crash(edit self, index: Int, up_since: Int) {
   proved require up_since >= @now
 
   crashes = @plan.faults.random_crashes else return
-  uptime = @crash_rng.between(1, 2 * crashes.mean_uptime - 1)
-  @jobs.add(up_since + uptime, :crash_at_random(index))
+  due = up_since + @crash_rng.between(1, 2 * crashes.mean_uptime - 1)
+  @next_random_crash[index] = due
+  @jobs.add(due, :crash_at_random(index))
 }
 
 // Moves the time on to the next job and returns it, or else to the end of the run.
@@ -174,6 +177,12 @@ fn Cluster.perform(edit self, job: Job) -> Event? {
 
 fn Cluster.boot(edit self, index: Int) -> Event? {
   claim @is_right(result)
+
+  // Crashes that touch are one, so a boot goes behind a random crash that's due at this instant.
+  if @next_random_crash[index] == @now {
+    @jobs.add(@now, :boot(index))
+    return none
+  }
 
   if not @machines[index].boot(@plan.config, @now) { return none }
   @set_alarm(index)

@@ -440,7 +440,7 @@ test "asking again moves no poll and no close" (seed: Int) {
   if not twice.any(event => event.what is :woke(:asked_again(_, _))) { expect twice == once }
 }
 
-test "a retry keeps even a poll that falls between two crashes at one instant" {
+test "a node polls once after two crashes at one instant, with or without a retry" {
   // With this seed, a random crash ties with the scripted one, and with an earlier life's alarm.
   plan = Plan {
     ..calm,
@@ -461,7 +461,7 @@ test "a retry keeps even a poll that falls between two crashes at one instant" {
     },
   }
 
-  expect rhythm_of(events_of(plan), 0).0.last_items(4) == [41, 45, 50, 50]
+  expect rhythm_of(events_of(plan), 0).0.last_items(4) == [33, 41, 45, 50]
 }
 
 test "the messages are just the requests that a node logs, and their replies" (seed: Int) {
