@@ -32,3 +32,11 @@ expect_text err '--nodes'
 
 expect_exit 0 "$PROGRAM" --help
 expect_text out usage
+
+to_full_disk() { "$@" > /dev/full; }
+
+for option in --help -h -q; do
+  expect_exit 3 to_full_disk "$PROGRAM" $option
+  expect_text err 'the output is incomplete'
+  expect_text err 'the disk is full'
+done
