@@ -13,6 +13,9 @@ import ./sim/cluster
 claim before cluster.run(plan, _) { plan.faults.all_start_before(plan.duration) }
 
 fn main() -> u8 {
+  // Console can't say that output was lost, so a print through it would end with 101 and not 3.
+  claim Console.print never called and Console.line never called
+
   chosen = cli.read<Options>("clockvote") catch e { return cli.report(e) }
   plan = chosen.plan()
   var totals = Summary.new(plan.nodes), chart = Timeline.new(plan.nodes, plan.duration)
