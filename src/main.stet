@@ -16,7 +16,10 @@ fn main() -> u8 {
   // Console can't say that output was lost, so a print through it would end with 101 and not 3.
   claim Console.print never called and Console.line never called
 
-  chosen = cli.read<Options>("clockvote") catch e { return cli.report(e) }
+  chosen = cli.read<Options>("clockvote", prints_help: false) catch e {
+    return if e.reason is :help { print_help(e.help) } else { cli.report(e) }
+  }
+
   plan = chosen.plan()
   var totals = Summary.new(plan.nodes), chart = Timeline.new(plan.nodes, plan.duration)
   io.with_stdout(print => {
@@ -31,8 +34,20 @@ fn main() -> u8 {
     if not chosen.quiet { print("\n") }
     print("{chart.text()}\n{totals.text(traffic, shows_disputes: chosen.patience is not none)}")
   }) catch e {
-    return io.report(3, "clockvote: the output is incomplete: {e}")
+    return report_lost_output(e)
   }
 
   if totals.first_wrong is none { 0 } else { 1 }
+}
+
+fn print_help(lines: [LogLine]) -> u8 {
+  io.with_stdout(print => for line in lines { print("{line.unquoted()}\n") }) catch e {
+    return report_lost_output(e)
+  }
+
+  0
+}
+
+fn report_lost_output(e: io.Error) -> u8 {
+  io.report(3, "clockvote: the output is incomplete: {e}")
 }
