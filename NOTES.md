@@ -40,6 +40,8 @@ None.
   - Only `-v` logs the asking, even for a node that's cut off. If every server has voted, nothing is
     sent or logged, and there's no event for the verdict to look at. A crash drops the asking.
 - A round always stays open for the whole of `--wait`. A reply at or after that is stale.
+- Votes are compared when the round closes, each widened for drift since it arrived. So replies that
+  didn't overlap when they arrived can still agree.
 - Intervals that only touch agree on that instant. Exactly half of the servers aren't a majority.
 - Rival overlaps aren't chosen between. Once a majority agrees, the node trusts the smallest span
   that covers every time which has a majority, or would have one if the silent servers backed it.

@@ -659,3 +659,33 @@ test "a random crash that begins as a scripted one ends is the same crash" with 
     }
   })
 }
+
+// Returns what the first node's row has under each heading, in a one-node run with no log.
+fn cells_of(arguments: Str, headings: [Str]) -> List<Text> {
+  lines = run_command("-q --nodes 1 {arguments}").stdout.lines()
+  (names, cells) = (lines[4].words().list(), lines[5].words().list())
+  headings.map(heading => cells[names.find(heading) else panic("there's no such column")])
+}
+
+test "a long round makes servers agree that a short one doesn't" with scenarios {
+  with_tool(() => {
+    cluster = "--servers 3 --duration 1h --poll 5m --lie 2=150ms --lie 3=300ms"
+    headings = ["agreed", "votes", "wrong"]
+    expect cells_of(cluster, headings) == ["0/12", "33", "0.0%"]
+    expect cells_of("{cluster} --wait 5m", headings) == ["9/12", "33", "60.5%"]
+  })
+}
+
+test "two replies agree when they're as far apart as the README says" with scenarios {
+  with_tool(() => {
+    for (settings, near, far) in [
+      ("", "400us", "410us"),
+      ("--wait 5m", "120ms", "120.1ms"),
+      ("--drift-limit 500000", "2s", "2.0001s"),
+    ] {
+      cluster = "{exact} --servers 2 --duration 6m --poll 1h {settings}"
+      expect cells_of("{cluster} --lie 2={near}", ["agreed"]) == ["1/1"]
+      expect cells_of("{cluster} --lie 2={far}", ["agreed"]) == ["0/1"]
+    }
+  })
+}
