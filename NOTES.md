@@ -61,6 +61,7 @@ None.
     refused N since it last accepted one, it steps instead: it takes the whole offer, and is synced.
   - Each node counts its own refusals. Sharing, stepping and crashing clear the count, and a round
     without a majority leaves it alone.
+  - So N doesn't limit how long a small lie lasts, since honest offers may go on sharing with it.
 - N is a whole number from 0 up. Like any option's number, it has to fit in 64 bits.
 - The short log has every refusal and step, with the gap between the two intervals' nearest ends, in
   seconds to six decimals. A step counts as agreed, and a refusal only as closed. The `Disputes:`
@@ -69,9 +70,10 @@ None.
   node with an interval. Only the mean is rounded, and upward.
 - `wrong` is the share of the run in which the node's interval missed, as the timeline finds it. A
   miss that lasts no time adds nothing to the share, but is drawn, and turns `0.0%` into `<0.1%`.
-- The verdict looks only at events, so its "first seen" can be long after a miss began.
+- The verdict and the log look only at events, so "first seen" can be long after a miss began.
 - A synced node's interval widens between rounds too. Holdover begins when a round fails or its
   offer is refused, and has no time limit.
+- An interval's two ends widen alike for drift, each by what the slowest clock in the limit needs.
 - A crash loses the trusted interval, since a node can't tell how long it was down. Only its count
   of rounds is saved.
 - A node's clock has one steady error for the whole run. `--drift` may be above `--drift-limit`, to
