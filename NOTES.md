@@ -22,8 +22,8 @@ None.
 10. A node asks a server at most twice in a round, and never once it has that server's vote.
 11. Asking again never moves a round's close or the next poll.
 12. A run never starts with a scripted fault that begins at or after its end.
-13. A node's `wrong` is `0.0%` exactly when its timeline has no `!`, and the verdict is WRONG exactly
-    when some node's `wrong` isn't `0.0%`.
+13. A node's `wrong` is `0.0%` exactly when its timeline has no `!`, and the verdict is WRONG
+    exactly when some node's `wrong` isn't `0.0%`.
 14. Crashes that overlap or touch count as one, whether they're scripted or random.
 
 ## Other rules
