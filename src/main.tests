@@ -6,6 +6,21 @@ fn with_tool(scene: fn()) { scenarios.run(main, autostart: false, scene) }
 // Nothing is left to chance here, so the output can be worked out by hand.
 const exact = "--nodes 1 --drift 0 --margin 0s --delay 0s --loss 0 --repeat 0 --late 0"
 
+// Returns the timeline of a minute's run, in which a column is a second and a round starts
+// every 10.
+fn timeline_with(faults: Str) -> Text {
+  result = run_command("{exact} --duration 1m --poll 10s -q {faults}")
+  result.stdout.lines()[1].trim_prefix("   1  ")
+}
+
+// Returns what the first node's row of the table has under each heading.
+fn cells_of(result: CommandResult, headings: [Str]) -> List<Text> {
+  lines = result.stdout.lines()
+  top = lines.find_where(line => line.starts_with("node")) else panic("there's no table")
+  (names, cells) = (lines[top].words().list(), lines[top + 1].words().list())
+  headings.map(heading => cells[names.find(heading) else panic("there's no such column")])
+}
+
 test "the log has each change of state, and --verbose has the rest" with scenarios {
   with_tool(() => {
     expect run_command("{exact} --servers 1 --duration 20s") == CommandResult {
@@ -33,13 +48,6 @@ test "the log has each change of state, and --verbose has the rest" with scenari
         + "server 1's reply to round 1: counted",
     ]
   })
-}
-
-// Returns the timeline of a minute's run, in which a column is a second and a round starts
-// every 10.
-fn timeline_with(faults: Str) -> Text {
-  result = run_command("{exact} --duration 1m --poll 10s -q {faults}")
-  result.stdout.lines()[1].trim_prefix("   1  ")
 }
 
 test "each fault option has its effect" with scenarios {
@@ -524,8 +532,9 @@ test "a second request meets its own moment's lie, and isn't in the short log" w
 test "on a lossy day, asking again buys and costs what the README says" with scenarios {
   with_tool(() => {
     for (retry, holdover, sent) in [("", "55.0%", 46_638), ("--retry 500ms", "13.3%", 71_479)] {
-      lines = run_command("-q --nodes 1 --duration 24h --loss 30 {retry}").stdout.lines()
-      expect lines[5].words().get(2) == holdover and lines[7].starts_with("Messages: {sent} sent")
+      result = run_command("-q --nodes 1 --duration 24h --loss 30 {retry}")
+      expect cells_of(result, ["holdover"]) == [holdover]
+      expect result.stdout.contains("\n\nMessages: {sent} sent")
     }
   })
 }
@@ -660,19 +669,12 @@ test "a random crash that begins as a scripted one ends is the same crash" with 
   })
 }
 
-// Returns what the first node's row has under each heading, in a one-node run with no log.
-fn cells_of(arguments: Str, headings: [Str]) -> List<Text> {
-  lines = run_command("-q --nodes 1 {arguments}").stdout.lines()
-  (names, cells) = (lines[4].words().list(), lines[5].words().list())
-  headings.map(heading => cells[names.find(heading) else panic("there's no such column")])
-}
-
 test "a long round makes servers agree that a short one doesn't" with scenarios {
   with_tool(() => {
-    cluster = "--servers 3 --duration 1h --poll 5m --lie 2=150ms --lie 3=300ms"
+    cluster = "-q --nodes 1 --servers 3 --duration 1h --poll 5m --lie 2=150ms --lie 3=300ms"
     headings = ["agreed", "votes", "wrong"]
-    expect cells_of(cluster, headings) == ["0/12", "33", "0.0%"]
-    expect cells_of("{cluster} --wait 5m", headings) == ["9/12", "33", "60.5%"]
+    expect cells_of(run_command(cluster), headings) == ["0/12", "33", "0.0%"]
+    expect cells_of(run_command("{cluster} --wait 5m"), headings) == ["9/12", "33", "60.5%"]
   })
 }
 
@@ -683,9 +685,9 @@ test "two replies agree when they're as far apart as the README says" with scena
       ("--wait 5m", "120ms", "120.1ms"),
       ("--drift-limit 500000", "2s", "2.0001s"),
     ] {
-      cluster = "{exact} --servers 2 --duration 6m --poll 1h {settings}"
-      expect cells_of("{cluster} --lie 2={near}", ["agreed"]) == ["1/1"]
-      expect cells_of("{cluster} --lie 2={far}", ["agreed"]) == ["0/1"]
+      cluster = "{exact} -q --servers 2 --duration 6m --poll 1h {settings}"
+      expect cells_of(run_command("{cluster} --lie 2={near}"), ["agreed"]) == ["1/1"]
+      expect cells_of(run_command("{cluster} --lie 2={far}"), ["agreed"]) == ["0/1"]
     }
   })
 }
