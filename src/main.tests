@@ -46,6 +46,7 @@ test "an option that's out of range is refused" with scenarios {
       ("--crash-every 0s", "--crash-every"),
       ("--cut 2-4", "--cut"),
       ("--outage 6", "--outage"),
+      ("--servers 3 --outage 2-4", "--outage"),
       ("--lie 6=1s", "--lie"),
       ("--lie 1", "--lie"),
       ("--patience -1", "--patience"),
