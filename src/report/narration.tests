@@ -1,5 +1,6 @@
 import random
 import /src/interval { Interval }
+import /src/sim/events { misses }
 import /src/sim/plans
 
 // Reads a number such as 12.345 in millionths.
@@ -43,10 +44,6 @@ test "a line reads back as the true time, and an interval that covers the node's
 
     expect read_time(words[0]) == event.time
   }
-}
-
-fn misses(status: Status, time: Int) -> Bool {
-  status.span() is some(span) and (time < span.earliest or span.latest < time)
 }
 
 test "a line warns just when the node missed, and the short log hides no such round" (seed: Int) {

@@ -2,14 +2,11 @@ import random
 import /src/disk { RoundId }
 import /src/estimate { Reading }
 import /src/round { Reply }
-import /src/sim/events { Happening }
+import /src/sim/events { Happening, holdover, synced }
 import /src/sim/faults { Window }
 import /src/sim/model
 import /src/sim/plans
 import ./timeline { Timeline }
-
-fn synced(earliest: Int, latest: Int) -> Status { :up(:synced(Interval { earliest, latest })) }
-fn holdover(earliest: Int, latest: Int) -> Status { :up(:holdover(Interval { earliest, latest })) }
 
 fn Summary.see(edit self, time: Int, what: Happening, before: Status, after: Status) {
   @add(Event { time, node: 0, what, before, after })

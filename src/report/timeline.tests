@@ -1,10 +1,8 @@
 import random
-import /src/interval { Interval }
 import /src/sim/cluster { Plan }
+import /src/sim/events { synced }
 import /src/sim/model
 import /src/sim/plans
-
-fn synced(earliest: Int, latest: Int) -> Status { :up(:synced(Interval { earliest, latest })) }
 
 // Returns the row for a node with these times, and its statuses before and after each.
 fn drawn(duration: Int, steps: [(Int, Status, Status)]) -> Text {

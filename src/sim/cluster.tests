@@ -1,4 +1,5 @@
 import /src/round { Verdict }
+import ./events { is_ever_wrong }
 import ./faults { Lie, RandomCrashes, Window }
 import ./model
 import ./plans {
@@ -111,12 +112,6 @@ fn check_coasting(earlier: Status, later: Status) {
       expect b.latest - b.earliest >= a.latest - a.earliest and b.earliest >= a.earliest
     else => expect earlier == later
   }
-}
-
-fn is_ever_wrong(seen: [Event]) -> Bool {
-  seen.any(event => [event.before, event.after].any(status => {
-    status.span() is some(span) and (span.latest < event.time or span.earliest > event.time)
-  }))
 }
 
 test "on a calm network, every round of every node agrees" {

@@ -26,33 +26,33 @@ pub type Model {
 }
 
 pub fn check_run(config: Config, seen: [Event]) {
-  var running = Map<Int, Model>()
+  var nodes = Map<Int, Model?>()
   for event in seen {
-    expect event.before == (running.get(event.node)?.status(event.time) else :down)
-    if event.what is :booted(clock_error) {
-      running[event.node] = Model { config, booted_at: event.time, clock_error }
-    }
-
-    if edit running.get(event.node) is some(model) { model.follow(event) }
-    if event.what is :crashed { _ = running.swap_remove(event.node) }
-    expect event.after == (running.get(event.node)?.status(event.time) else :down)
+    check_event(edit nodes.get_or_insert(event.node, none), config, event)
   }
 }
 
-// Takes one node's events, and returns the node as each leaves it, with none while it's down.
+// Takes one node's events, and returns the node as each leaves it.
 pub fn replay(config: Config, own: [Event]) -> List<Model?> {
   var running: Model? = none, states = List<Model?>()
   for event in own {
-    if event.what is :booted(clock_error) {
-      running = Model { config, booted_at: event.time, clock_error }
-    }
-
-    if edit running is some(model) { model.follow(event) }
-    if event.what is :crashed { running = none }
+    check_event(edit running, config, event)
     states.push(running)
   }
 
   states
+}
+
+// Takes a node through one of its events. It's none while it's down.
+fn check_event(edit running: Model?, config: Config, event: Event) {
+  expect event.before == (running?.status(event.time) else :down)
+  if event.what is :booted(clock_error) {
+    running = Model { config, booted_at: event.time, clock_error }
+  }
+
+  if edit running is some(model) { model.follow(event) }
+  if event.what is :crashed { running = none }
+  expect event.after == (running?.status(event.time) else :down)
 }
 
 fn Model.follow(edit self, event: Event) {
