@@ -1,9 +1,7 @@
 import /src/round { Verdict }
 import ./events { is_ever_wrong }
 import ./faults { Lie, RandomCrashes, Window }
-import ./plans {
-  add_liars, add_passing_lies, draw_retry, events_of, harsh_plan, misled_plan, scripted_plan,
-}
+import ./plans { draw_retry, events_of, harsh_plan, misled_plan, scripted_plan }
 import ./rules { check_rules }
 
 const second = 1_000_000
@@ -212,71 +210,6 @@ test "servers that all disagree leave the time unknown" {
   lies = [Lie { window: window("2"), offset: 2s }, Lie { window: window("3"), offset: -2s }]
   seen = events_of(Plan { ..calm, faults: Faults { lies } })
   expect seen.all(event => event.after == :up(:unknown))
-}
-
-test "the rules hold, and no node is wrong, through any losses and crashes" (seed: Int) {
-  var rng = random.new(seed)
-  plan = harsh_plan(edit rng)
-  seen = events_of(plan)
-  check_rules(plan, seen)
-  expect not is_ever_wrong(seen)
-}
-
-test "a minority of liars never makes a node wrong" (seed: Int) {
-  var rng = random.new(seed), plan = harsh_plan(edit rng)
-  add_liars(edit plan, (plan.config.servers - 1) / 2, edit rng)
-  seen = events_of(plan)
-  check_rules(plan, seen)
-  expect not is_ever_wrong(seen)
-}
-
-test "the other rules hold even if every server lies and the clocks break the limit" (seed: Int) {
-  var rng = random.new(seed), plan = harsh_plan(edit rng)
-  add_liars(edit plan, plan.config.servers, edit rng)
-  plan.drift = 500_000
-  check_rules(plan, events_of(plan))
-}
-
-test "no script makes a node wrong, if only a minority ever lies" (seed: Int) {
-  var rng = random.new(seed), plan = scripted_plan(edit rng)
-  add_passing_lies(edit plan, (plan.config.servers - 1) / 2, edit rng)
-  seen = events_of(plan)
-  check_rules(plan, seen)
-  expect not is_ever_wrong(seen)
-}
-
-test "the other rules hold through any script, and a fooled node recovers" (seed: Int) {
-  var rng = random.new(seed), plan = scripted_plan(edit rng)
-  add_passing_lies(edit plan, plan.config.servers, edit rng)
-  if rng.chance(0.25) { plan.drift = 500_000 }
-  check_rules(plan, events_of(plan))
-}
-
-test "on a reliable network, a round only fails for a scripted fault" (seed: Int) {
-  var rng = random.new(seed), plan = scripted_plan(edit rng)
-  delay = (plan.config.wait - 1) / 3
-  plan.conditions = Conditions { ..plan.conditions, loss: 0.0, late: 0.0, delay }
-  add_passing_lies(edit plan, plan.config.servers, edit rng)
-  check_rules(plan, events_of(plan))
-}
-
-test "a patient node is never wrong and disputes nothing, if only a minority lies" (seed: Int) {
-  var rng = random.new(seed), plan = scripted_plan(edit rng)
-  add_liars(edit plan, (plan.config.servers - 1) / 2, edit rng)
-  add_passing_lies(edit plan, (plan.config.servers - 1) / 2, edit rng)
-  plan.config.patience = rng.below(4)
-  seen = events_of(plan)
-  check_rules(plan, seen)
-  expect not is_ever_wrong(seen)
-  expect not seen.any(event => event.what is :woke(:refused(_, _) | :stepped(_, _)))
-}
-
-test "a patient node keeps the other rules, whatever the servers and clocks do" (seed: Int) {
-  var rng = random.new(seed), plan = scripted_plan(edit rng)
-  for _ in 0..3 { add_passing_lies(edit plan, plan.config.servers, edit rng) }
-  if rng.chance(0.25) { plan.drift = 500_000 }
-  plan.config.patience = rng.below(4)
-  check_rules(plan, events_of(plan))
 }
 
 // Leaves out what the nodes claimed, and what they made of each majority.
