@@ -1,4 +1,4 @@
-// Draws plans for generated tests, and runs them.
+// Builds and draws plans for tests, and runs them.
 import random
 import /src/drift { Ticks }
 import /src/node { Config }
@@ -7,7 +7,19 @@ import ./events { Event }
 import ./faults { Faults, Lie, RandomCrashes, Window }
 import ./network { Conditions }
 
-const second = 1_000_000
+pub const second = 1_000_000
+
+pub const calm = Plan {
+  seed: 1,
+  duration: 60 * second,
+  nodes: 2,
+  config: Config { servers: 3, drift_limit: 200, poll_every: 10 * second, wait: second },
+  drift: 0,
+  margin: 5000,
+  conditions: Conditions { loss: 0.0, repeat: 0.0, late: 0.0, delay: 40_000, late_delay: 0 },
+}
+
+pub fn window(text: Str) -> Window { Window.read(text) else panic("a test's window is malformed") }
 
 pub fn events_of(plan: Plan) -> List<Event> {
   var seen = List<Event>()
