@@ -188,94 +188,55 @@ pub fn Node.ask_again(edit self, now: Ticks) -> Step {
 }
 
 pub fn Node.wake(edit self, now: Ticks, edit storage: Disk) -> Step {
+  spec limit = (old @config).drift_limit
+
+  // Rhythm: a node does nothing until its alarm is due, and sets it at most one period ahead.
   claim (result is :idle) == (now < (old self).alarm())
-  claim if result is :idle { self == old self }
+  claim if result is :idle { self == old self } else { @alarm() <= now + @config.poll_every }
 
-  // A node polls whenever its alarm is due between rounds. That round is due to close after `wait`,
-  // and the next to start `poll_every` after this one did, however this one ends.
+  // Between rounds, the alarm has it poll, under an id that it has never used in any life.
   claim (result is :polled(_)) == (old @open_round is none and now >= (old self).alarm())
-  claim if result is :polled(_) {
-    @alarm() == now + @config.wait and @open_round?.deadline == @alarm()
-  }
-
-  claim if old @open_round is some(current) {
-    if now < current.sent + @config.wait {
-      result is :idle
-    } else {
-      @open_round is none and @alarm() == current.sent + @config.poll_every
-    }
-  }
-
-  // A node never sets its alarm more than one period ahead.
-  claim result is :idle or @alarm() <= now + @config.poll_every
-
-  // A round starts with no votes, under an id that this node has never used, in any life.
   claim if result is :polled(id) {
-    not (old storage).issued.has(id)
-      and storage.issued.has(id)
-      and @open_round is some(opened)
-      and opened.id == id
-      and opened.sent == now
-      and opened.resent is none
-      and every cast in opened.votes { cast is none }
+    @has_just_polled(id, now) and storage.issued.has(id) and not (old storage).issued.has(id)
   }
 
-  // A round that's due is closed, and the vote alone decides whether there's an offer.
-  claim if old @open_round is some(closed) and now >= closed.deadline {
-    @open_round is none and match vote.decide(closed.votes_at(now, @config.drift_limit)) {
-      some(span) => @has_weighed(old self, Estimate { span, as_of: now }, result)
-      none => result is :no_majority(_) and not @is_synced and @knows_the_same_as(old self)
-    }
+  // A round closes once `wait` has passed, and nothing else changes what the node knows.
+  claim if old @open_round is some(closed) and now >= closed.sent + @config.wait {
+    @has_just_closed(old self, closed, now, result)
   } else {
     (result is :idle | :polled(_)) and @knows_the_same_as(old self) and @is_synced == old @is_synced
   }
 
-  // A new time is right if most servers were right or silent, on any clock that's within the limit.
-  // A node with patience may keep an end that it already had.
+  // Voting: if most servers were right, there's an offer, and only a node that's wrong disputes it.
   claim every true_now: Int {
-    if result is :agreed(_) | :stepped(_, _)
+    if result is not :idle
         and old @open_round is some(closed)
-        and closed.most_are_right_or_silent(true_now, now, @config.drift_limit) {
-      @trusted is some(trusted) and every end in [trusted.early, trusted.late] {
-        (end.as_of == now and end.span.has(true_now))
-          or (@config.patience is not none
-            and old @trusted is some(before)
-            and (end == before.early or end == before.late))
-      }
+        and closed.most_are_right(true_now, now, limit) {
+      result is :agreed(_)
+        or (result is :refused(_, _) | :stepped(_, _) and (old self).is_wrong(true_now, now))
     }
   }
 
-  // With patience, only a step has a node allow a time that its interval had just ruled out.
+  // That doesn't say that the offer is right. For that, most servers need only be right or silent.
+  claim every true_now: Int {
+    if result is :agreed(_) | :stepped(_, _)
+        and old @open_round is some(closed)
+        and closed.most_are_right_or_silent(true_now, now, limit) {
+      @new_ends_are_right(old self, true_now, now)
+    }
+  }
+
+  // Patience: a node never steps early, and disputes nothing without patience.
+  claim if result is :stepped(_, _) { old @refusals == @config.patience }
+  claim if result is :refused(_, _) { @config.patience is not none }
+
+  // With patience, only a step has it allow a time that its interval had just ruled out.
   claim if @config.patience is not none
       and result is not :stepped(_, _)
       and old @trusted is some(before)
       and before.as_of() <= now {
     @trusted is some(after) and every time: Int {
-      if after.at(now, @config.drift_limit).has(time) {
-        before.at(now, @config.drift_limit).has(time)
-      }
-    }
-  }
-
-  // A round agrees if most servers were right, unless the node itself was wrong.
-  claim every true_now: Int {
-    if old @open_round is some(closed)
-        and closed.most_are_right(true_now, now, @config.drift_limit)
-        and (old @trusted is not some(before)
-          or before.allows(true_now, now, @config.drift_limit)) {
-      result is :idle | :agreed(_)
-    }
-  }
-
-  // It never steps early, and disputes nothing without patience.
-  claim if result is :stepped(_, _) { old @refusals == @config.patience }
-  claim if result is :refused(_, _) { @config.patience is not none }
-
-  // A round doesn't fail if most servers were right.
-  claim every true_now: Int {
-    if old @open_round is some(closed)
-        and closed.most_are_right(true_now, now, @config.drift_limit) {
-      result is not :polled(_) | :no_majority(_)
+      if after.at(now, limit).has(time) { before.at(now, limit).has(time) }
     }
   }
 
@@ -325,6 +286,43 @@ fn Node.accept(edit self, trusted: Trust) {
 
 spec fn Node.knows_the_same_as(self, before: Node) -> Bool {
   @trusted == before.trusted and @refusals == before.refusals
+}
+
+// Says whether a round began at `now`, has no votes yet, and is due to close after `wait`.
+spec fn Node.has_just_polled(self, id: RoundId, now: Ticks) -> Bool {
+  opened = @open_round else return false
+  (opened.id, opened.sent, opened.deadline) == (id, now, now + @config.wait)
+    and @alarm() == opened.deadline
+    and opened.resent is none
+    and every cast in opened.votes { cast is none }
+}
+
+// Says whether this is the node `before`, once it has closed its round. The next poll is due a
+// period after the last, however the round ended, and the vote alone decides whether there's an
+// offer.
+spec fn Node.has_just_closed(self, before: Node, closed: Round, now: Ticks, step: Step) -> Bool {
+  @open_round is none
+    and @alarm() == closed.sent + @config.poll_every
+    and match vote.decide(closed.votes_at(now, @config.drift_limit)) {
+      some(span) => @has_weighed(before, Estimate { span, as_of: now }, step)
+      none => step is :no_majority(_) and not @is_synced and @knows_the_same_as(before)
+    }
+}
+
+// Says whether the node trusts an interval that rules out its being `true_now`.
+spec fn Node.is_wrong(self, true_now: Int, now: Ticks) -> Bool {
+  @trusted is some(trusted) and not trusted.allows(true_now, now, @config.drift_limit)
+}
+
+// Says whether each end of the node's interval was learned at `now` from a span that has the true
+// time, apart from any end that its patience had it keep.
+spec fn Node.new_ends_are_right(self, before: Node, true_now: Int, now: Ticks) -> Bool {
+  @trusted is some(trusted) and every end in [trusted.early, trusted.late] {
+    (end.as_of == now and end.span.has(true_now))
+      or (@config.patience is not none
+        and before.trusted is some(kept)
+        and (end == kept.early or end == kept.late))
+  }
 }
 
 // Says whether this is what the rules make of the node `before`, given a majority's offer.
