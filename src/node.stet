@@ -134,7 +134,7 @@ pub fn Node.receive(edit self, reply: Reply, now: Ticks) -> Verdict {
       and @open_round is some(after)
       and (after.id, after.sent, after.deadline) == (before.id, before.sent, before.deadline)
       and after.resent == before.resent
-      and (if reply.attempt is :first { some(before.sent) } else { before.resent }) is some(sent)
+      and before.sent_at(reply.attempt) is some(sent)
       and after.votes == before.votes.with_item_at(
         reply.server,
         estimate.of_reading(reply.reading, sent, now, @config.drift_limit),

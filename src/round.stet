@@ -45,6 +45,9 @@ pub fn Round.ask_again(edit self, now: Ticks) {
 
 // Returns none if no such request has gone out.
 pub fn Round.sent_at(self, attempt: Attempt) -> Ticks? {
+  // The claims on round trips call this, as the code does, so they wouldn't notice a slip in it.
+  claim result == if attempt is :first { some(@sent) } else { @resent }
+
   match attempt {
     :first => @sent
     :second => @resent
