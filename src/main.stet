@@ -4,6 +4,7 @@
 import cli
 import io
 import ./options { Options }
+import ./report/interlude { Follower }
 import ./report/narration
 import ./report/summary { Summary }
 import ./report/timeline { Timeline }
@@ -21,11 +22,13 @@ fn main() -> u8 {
   }
 
   plan = chosen.plan()
+  var follower = Follower.new(plan.nodes)
   var totals = Summary.new(plan.nodes), chart = Timeline.new(plan.nodes, plan.duration)
   io.with_stdout(print => {
     traffic = cluster.run(plan, event => {
-      totals.add(event)
-      chart.add(event)
+      passed = follower.follow(event)
+      totals.add(event, passed)
+      chart.add(event, passed)
       if not chosen.quiet and (chosen.verbose or narration.is_notable(event)) {
         print("{narration.line(event, plan)}\n")
       }

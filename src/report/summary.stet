@@ -1,14 +1,11 @@
 // Adds a run's events up into a table with a row for each node, and a verdict.
 import unicode
-import /src/interval { Interval }
 import /src/sim/events { Event, Status }
 import /src/sim/network { Traffic }
-import ./stretch { Stretch }
+import ./interlude { Interlude }
 import ./units
 
 type Tally {
-  since: Int = 0,          // The time of the node's last event.
-  span: Interval? = none,  // What it claimed just after that.
   synced: Int = 0,
   holdover: Int = 0,
   unknown: Int = 0,
@@ -33,17 +30,15 @@ pub type Summary { tallies: List<Tally>, pub readonly first_wrong: Event? = none
 
 pub fn Summary.new(nodes: Size) -> Summary { Summary { tallies: List.filled(nodes, Tally {}) } }
 
-pub fn Summary.add(edit self, event: Event) {
+pub fn Summary.add(edit self, event: Event, passed: Interlude) {
   if @first_wrong is none and event.is_wrong() { @first_wrong = event }
-  @tallies[event.node].add(event)
+  @tallies[event.node].add(event, passed)
 }
 
-fn Tally.add(edit self, event: Event) {
-  elapsed = event.time - @since
-  @wrong += @time_wrong_until(event)
+fn Tally.add(edit self, event: Event, passed: Interlude) {
+  elapsed = passed.whole.length()
+  @wrong += passed.missed.sum(part => part?.length() else 0)
   if event.is_wrong() { @has_missed = true }
-  @since = event.time
-  @span = event.after.span()
   match event.before {
     :up(:synced(_)) => @synced += elapsed
     :up(:holdover(_)) => @holdover += elapsed
@@ -71,14 +66,6 @@ fn Tally.add(edit self, event: Event) {
     :received(_, :unknown_server) => panic("only configured servers are simulated")
     :booted(_) | :woke(_) | :ended => {}
   }
-}
-
-fn Tally.time_wrong_until(self, event: Event) -> Int {
-  // The timeline stretches an instant's miss so as to draw it, but it's no share of the run.
-  if event.time == @since { return 0 }
-  (some(first), some(last)) = (@span, event.before.span()) else return 0
-  parts = Stretch { start: @since, end: event.time }.missed_parts(first, last)
-  parts.sum(missed => if missed is some(part) { part.end - part.start } else { 0 })
 }
 
 fn Tally.add_round(edit self, after: Status) {
@@ -116,7 +103,10 @@ fn Tally.mean_width(self) -> Int? {
   if @widths == 0 { none } else { Int((@total_width + @widths - 1) / @widths) }
 }
 
-fn Tally.share(self, time: Int) -> Text { "{(100.0 * F64(time) / F64(@since)).to_fixed(1)}%" }
+fn Tally.share(self, time: Int) -> Text {
+  total = @synced + @holdover + @unknown + @down
+  "{(100.0 * F64(time) / F64(total)).to_fixed(1)}%"
+}
 
 // Only a node that never missed gets 0.0%.
 fn Tally.wrong_share(self) -> Text {

@@ -6,14 +6,21 @@ import /src/sim/events { Happening, holdover, synced }
 import /src/sim/faults { Window }
 import /src/sim/model
 import /src/sim/plans
-import ./timeline { Timeline }
+import ./interlude { Follower }
+import ./timeline { timeline_of }
 
-fn Summary.see(edit self, time: Int, what: Happening, before: Status, after: Status) {
-  @add(Event { time, node: 0, what, before, after })
+fn event_at(time: Int, what: Happening, before: Status, after: Status) -> Event {
+  Event { time, node: 0, what, before, after }
+}
+
+fn summary_of(seen: [Event], nodes: Size = 1) -> Summary {
+  var follower = Follower.new(nodes), summary = Summary.new(nodes)
+  for event in seen { summary.add(event, follower.follow(event)) }
+  summary
 }
 
 test "each stretch of time and each reply goes in its own column" {
-  var summary = Summary.new(1)
+  var seen = List<Event>()
   reply = Reply {
     round: RoundId(1),
     attempt: :first,
@@ -21,24 +28,24 @@ test "each stretch of time and each reply goes in its own column" {
     reading: Reading { time: 0, margin: 0 },
   }
 
-  summary.see(0, :booted(0), :down, :up(:unknown))
+  seen.push(event_at(0, :booted(0), :down, :up(:unknown)))
   for _ in 0..4 {
-    summary.see(1, :received(reply, :counted), :up(:unknown), :up(:unknown))
+    seen.push(event_at(1, :received(reply, :counted), :up(:unknown), :up(:unknown)))
   }
 
   for _ in 0..3 {
-    summary.see(2, :received(reply, :repeated), :up(:unknown), :up(:unknown))
+    seen.push(event_at(2, :received(reply, :repeated), :up(:unknown), :up(:unknown)))
   }
 
   for _ in 0..2 {
-    summary.see(3, :received(reply, :stale), :up(:unknown), :up(:unknown))
+    seen.push(event_at(3, :received(reply, :stale), :up(:unknown), :up(:unknown)))
   }
 
-  summary.see(100, :woke(:agreed(4)), :up(:unknown), synced(90, 110))
-  summary.see(500, :woke(:no_majority(0)), synced(480, 520), holdover(480, 520))
-  summary.see(800, :crashed, holdover(770, 830), :down)
-  summary.see(1000, :ended, :down, :down)
-  expect summary.text(Traffic { sent: 9, lost: 3, repeated: 2, late: 1 }) == """
+  seen.push(event_at(100, :woke(:agreed(4)), :up(:unknown), synced(90, 110)))
+  seen.push(event_at(500, :woke(:no_majority(0)), synced(480, 520), holdover(480, 520)))
+  seen.push(event_at(800, :crashed, holdover(770, 830), :down))
+  seen.push(event_at(1000, :ended, :down, :down))
+  expect summary_of(seen).text(Traffic { sent: 9, lost: 3, repeated: 2, late: 1 }) == """
     node  synced  holdover  unknown   down  crashes  agreed  votes  repeated  stale    widest   typical  wrong
        1   40.0%     30.0%    10.0%  20.0%        1     1/2      4         3      2  ±0.030ms  ±0.015ms   0.0%
 
@@ -49,9 +56,11 @@ test "each stretch of time and each reply goes in its own column" {
 }
 
 test "the verdict names the first miss, even if that event mends it" {
-  var summary = Summary.new(1)
-  summary.see(5000, :woke(:agreed(3)), synced(0, 4999), synced(0, 5000))
-  summary.see(9000, :ended, synced(9001, 9500), synced(9001, 9500))
+  summary = summary_of([
+    event_at(5000, :woke(:agreed(3)), synced(0, 4999), synced(0, 5000)),
+    event_at(9000, :ended, synced(9001, 9500), synced(9001, 9500)),
+  ])
+
   expect summary.verdict()
     == "WRONG: node 1's interval missed the true time, first seen at 0:00:00.005000."
 }
@@ -62,13 +71,13 @@ fn Summary.cell(self, heading: Text) -> Text {
 }
 
 fn typical_of(widths: [Int]) -> Text {
-  var summary = Summary.new(1)
-  summary.see(1, :woke(:no_majority(0)), :up(:unknown), :up(:unknown))
+  var seen = List<Event>()
+  seen.push(event_at(1, :woke(:no_majority(0)), :up(:unknown), :up(:unknown)))
   for width in widths {
-    summary.see(1, :woke(:no_majority(0)), holdover(0, width), holdover(0, width))
+    seen.push(event_at(1, :woke(:no_majority(0)), holdover(0, width), holdover(0, width)))
   }
 
-  summary.cell("typical")
+  summary_of(seen).cell("typical")
 }
 
 test "typical rounds only the mean, and leaves out rounds that leave the time unknown" {
@@ -84,25 +93,31 @@ test "typical is exact when the widths add up to more than 64 bits" {
 
 test "wrong adds up the time ahead and the time behind, between events too" {
   // This interval stands still. It's ahead for the first 20, and behind from 51 on.
-  var summary = Summary.new(1)
-  summary.see(0, :woke(:agreed(1)), :up(:unknown), synced(20, 50))
-  summary.see(100, :ended, synced(20, 50), synced(20, 50))
+  summary = summary_of([
+    event_at(0, :woke(:agreed(1)), :up(:unknown), synced(20, 50)),
+    event_at(100, :ended, synced(20, 50), synced(20, 50)),
+  ])
+
   expect summary.cell("wrong") == "69.0%" and summary.cell("synced") == "100.0%"
 }
 
 test "events at one instant add nothing to wrong" {
-  var summary = Summary.new(1)
-  summary.see(0, :woke(:agreed(1)), :up(:unknown), synced(20, 50))
-  summary.see(0, :woke(:polled(RoundId(2))), synced(20, 50), synced(20, 50))
-  summary.see(10, :ended, synced(30, 60), synced(30, 60))
+  summary = summary_of([
+    event_at(0, :woke(:agreed(1)), :up(:unknown), synced(20, 50)),
+    event_at(0, :woke(:polled(RoundId(2))), synced(20, 50), synced(20, 50)),
+    event_at(10, :ended, synced(30, 60), synced(30, 60)),
+  ])
+
   expect summary.cell("wrong") == "100.0%"
 }
 
 test "wrong shows a miss of one microsecond that lasts no time" {
-  var summary = Summary.new(1)
-  summary.see(5, :woke(:agreed(1)), :up(:unknown), synced(6, 9))
-  summary.see(5, :crashed, synced(6, 9), :down)
-  summary.see(10, :ended, :down, :down)
+  summary = summary_of([
+    event_at(5, :woke(:agreed(1)), :up(:unknown), synced(6, 9)),
+    event_at(5, :crashed, synced(6, 9), :down),
+    event_at(10, :ended, :down, :down),
+  ])
+
   expect summary.cell("wrong") == "<0.1%" and summary.cell("synced") == "0.0%"
 }
 
@@ -112,8 +127,6 @@ test "wrong is the time for which the model of a node misses" (seed: Int) {
   while plan.duration > 3000 { plan = plans.misled_plan(edit rng) }
   plan.config.patience = each(none, 1)
   own = plans.events_of(plan).filter(event => event.node == 0)
-  var summary = Summary.new(1)
-  for event in own { summary.add(event) }
 
   // Rounding leaves it in doubt whether an end that's within 3 microseconds missed.
   nodes = model.replay(plan.config, own)
@@ -127,7 +140,7 @@ test "wrong is the time for which the model of a node misses" (seed: Int) {
     }
   }
 
-  expect surely <= summary.tallies[0].wrong <= maybe
+  expect surely <= summary_of(own).tallies[0].wrong <= maybe
 }
 
 test "the table, the timeline and the verdict agree on who missed" (seed: Int) {
@@ -140,13 +153,8 @@ test "the table, the timeline and the verdict agree on who missed" (seed: Int) {
   if edit plan.faults.random_crashes is some(crashes) { crashes.mean_uptime *= scale }
 
   seen = plans.events_of(plan)
-  var summary = Summary.new(plan.nodes), chart = Timeline.new(plan.nodes, plan.duration)
-  for event in seen {
-    summary.add(event)
-    chart.add(event)
-  }
-
-  report = summary.text(Traffic {})
+  chart = timeline_of(seen, plan.nodes, plan.duration)
+  report = summary_of(seen, plan.nodes).text(Traffic {})
   for node in 0..plan.nodes {
     has_missed = seen.any(event => event.node == node and event.is_wrong())
     expect report.lines()[node + 1].ends_with(" 0.0%") == not has_missed

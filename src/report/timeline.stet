@@ -1,6 +1,6 @@
 // Draws a row for each node, with a column for each equal slice of the run.
-import /src/interval { Interval }
 import /src/sim/events { Event, Status }
+import ./interlude { Interlude }
 import ./stretch { Stretch }
 import ./units
 
@@ -15,8 +15,7 @@ table Mark | symbol: Str {
   wrong    | "!"
 }
 
-// `span` is what the node claimed just after its last event, which was at `since`.
-type Row { marks: List<Mark>, since: Int = 0, span: Interval? = none }
+type Row { marks: List<Mark> }
 
 pub type Timeline { duration: Int, rows: List<Row> } where duration > 0
 
@@ -24,19 +23,15 @@ pub fn Timeline.new(nodes: Size, duration: Int) -> Timeline {
   Timeline { duration, rows: List.filled(nodes, Row { marks: List.filled(columns, Mark.synced) }) }
 }
 
-pub fn Timeline.add(edit self, event: Event) {
+pub fn Timeline.add(edit self, event: Event, passed: Interlude) {
   edit row = @rows[event.node]
-  passed = Stretch { start: row.since, end: event.time }
-  if passed.start < passed.end { row.paint(passed, @duration, mark_of(event.before)) }
+  if passed.whole.length() > 0 { row.paint(passed.whole, @duration, mark_of(event.before)) }
 
-  if row.span is some(first) and event.before.span() is some(last) {
-    for missed in passed.missed_parts(first, last) {
-      if missed is some(part) { row.paint(part, @duration, :wrong) }
-    }
+  // A miss is drawn even if it lasts no time.
+  for missed in passed.missed {
+    part = missed else continue
+    row.paint(Stretch { ..part, end: max(part.end, part.start + 1) }, @duration, :wrong)
   }
-
-  row.since = event.time
-  row.span = event.after.span()
 }
 
 fn mark_of(status: Status) -> Mark {

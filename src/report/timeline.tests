@@ -3,15 +3,18 @@ import /src/sim/cluster { Plan }
 import /src/sim/events { synced }
 import /src/sim/model
 import /src/sim/plans
+import ./interlude { Follower }
+
+pub fn timeline_of(seen: [Event], nodes: Size, duration: Int) -> Timeline {
+  var follower = Follower.new(nodes), timeline = Timeline.new(nodes, duration)
+  for event in seen { timeline.add(event, follower.follow(event)) }
+  timeline
+}
 
 // Returns the row for a node with these times, and its statuses before and after each.
 fn drawn(duration: Int, steps: [(Int, Status, Status)]) -> Text {
-  var timeline = Timeline.new(1, duration)
-  for (time, before, after) in steps {
-    timeline.add(Event { time, node: 0, what: :ended, before, after })
-  }
-
-  timeline.text().lines()[1].trim_prefix("   1  ")
+  seen = steps.map(((time, before, after)) => Event { time, node: 0, what: :ended, before, after })
+  timeline_of(seen, 1, duration).text().lines()[1].trim_prefix("   1  ")
 }
 
 test "a column shows the worst that happened in it" {
@@ -96,8 +99,7 @@ test "each column shows the worst that was true of the node in it" (seed: Int) {
   var rng = random.new(seed), plan = plans.misled_plan(edit rng)
   plan.config.patience = each(none, 1)
   seen = plans.events_of(plan)
-  var timeline = Timeline.new(plan.nodes, plan.duration)
-  for event in seen { timeline.add(event) }
+  timeline = timeline_of(seen, plan.nodes, plan.duration)
   for node in 0..plan.nodes {
     own = seen.filter(event => event.node == node)
     row = timeline.text().lines()[node + 1].last_bytes(60)
