@@ -1,5 +1,5 @@
 // Runs nodes against simulated servers. True time starts at 0, and jumps from one job to the next.
-part proofs/cluster
+part crashes, proofs/cluster
 
 import random
 import /src/disk { RoundId }
@@ -41,6 +41,7 @@ type Job =
   | boot(node: Int)
   | crash(node: Int)
   | crash_at_random(node: Int)
+  | end_crash(node: Int)
   | wake(node: Int)
   | ask_again(node: Int)
   | deliver_request(node: Int, server: Int, RoundId, Attempt)
@@ -52,7 +53,7 @@ type Cluster {
   network: Network,
   server_rng: random.Rng,
   crash_rng: random.Rng,
-  next_random_crash: List<Int?>,  // When each node's is due.
+  crashes: List<Crashes>,  // Each node's.
   jobs: Agenda<Job>,
   now: Int = 0,
 }
@@ -117,34 +118,9 @@ fn Cluster.new(plan: Plan) -> Cluster {
     network: Network.new(plan.conditions, Stream.network.rng(plan.seed)),
     server_rng: Stream.servers.rng(plan.seed),
     crash_rng: Stream.crashes.rng(plan.seed),
-    next_random_crash: List.filled(plan.nodes, none),
+    crashes: List.filled(plan.nodes, Crashes {}),
     jobs,
   }
-}
-
-fn Cluster.schedule_crashes(edit self) {
-  proved require @now == 0
-
-  // Ties keep this order, so a node stays down when one crash begins just as another ends.
-  for window in @plan.faults.crashes {
-    for index in window.first - 1..window.last { @jobs.add(window.start.micros(), :crash(index)) }
-  }
-
-  for window in @plan.faults.crashes {
-    end = window.end else continue
-    for index in window.first - 1..window.last { @jobs.add(end.micros(), :boot(index)) }
-  }
-
-  for index in 0..@plan.nodes { @schedule_random_crash(index, up_since: 0) }
-}
-
-fn Cluster.schedule_random_crash(edit self, index: Int, up_since: Int) {
-  proved require up_since >= @now
-
-  crashes = @plan.faults.random_crashes else return
-  due = up_since + @crash_rng.between(1, 2 * crashes.mean_uptime - 1)
-  @next_random_crash[index] = due
-  @jobs.add(due, :crash_at_random(index))
 }
 
 // Moves the time on to the next job and returns it, or else to the end of the run.
@@ -165,6 +141,7 @@ fn Cluster.perform(edit self, job: Job) -> Event? {
     :boot(index) => @boot(index)
     :crash(index) => @crash(index)
     :crash_at_random(index) => @crash_at_random(index)
+    :end_crash(index) => @end_crash(index)
     :wake(index) => @wake(index)
     :ask_again(index) => @ask_again(index)
     :deliver_reply(index, reply) => @deliver_reply(index, reply)
@@ -178,34 +155,9 @@ fn Cluster.perform(edit self, job: Job) -> Event? {
 fn Cluster.boot(edit self, index: Int) -> Event? {
   claim @is_right(result)
 
-  // Crashes that touch are one, so a boot goes behind a random crash that's due at this instant.
-  if @next_random_crash[index] == @now {
-    @jobs.add(@now, :boot(index))
-    return none
-  }
-
-  if not @machines[index].boot(@plan.config, @now) { return none }
+  @machines[index].boot(@plan.config, @now)
   @set_alarm(index)
   @event(index, :booted(@machines[index].clock.error), before: :down)
-}
-
-// Messages that are on their way stay in the network, and may reach the node's next life.
-fn Cluster.crash(edit self, index: Int) -> Event? {
-  claim @is_right(result)
-
-  before = @status(index)
-  @machines[index].crash()
-  if before is :down { none } else { @event(index, :crashed, before) }
-}
-
-fn Cluster.crash_at_random(edit self, index: Int) -> Event? {
-  claim @is_right(result)
-
-  crashes = @plan.faults.random_crashes else panic("random crashes weren't asked for")
-  back_at = @now + @crash_rng.between(0, crashes.longest_downtime)
-  @jobs.add(back_at, :boot(index))
-  @schedule_random_crash(index, up_since: back_at)
-  @crash(index)
 }
 
 fn Cluster.wake(edit self, index: Int) -> Event? {

@@ -15,7 +15,6 @@ pub type Machine {
   pub readonly clock: Oscillator,
   pub readonly storage: Disk,
   pub readonly running: Node? = none,  // The node's memory, which is none while it's down.
-  boots_awaited: Int = 1,  // Crashes may overlap, and the node stays down until the last one ends.
   pub readonly polled_at: ProofOnly<Int> = proof_only(0),  // The true time of the last poll.
   pub readonly retried_at: ProofOnly<Int> = proof_only(0),  // And of the last second asking.
 }
@@ -142,18 +141,14 @@ pub fn Machine.new(error: RateError) -> Machine {
   Machine { clock: Oscillator { booted_at: 0, error }, storage: Disk.new() }
 }
 
-// Returns false if another crash still keeps the node down.
-pub fn Machine.boot(edit self, config: Config, now: Int) -> Bool {
-  claim if result { @status(now) == :up(:unknown) }
+pub fn Machine.boot(edit self, config: Config, now: Int) {
+  claim @status(now) == :up(:unknown)
   claim every script: Faults {
     if (old self).is_sound(script, config, now) { @is_sound(script, config, now) }
   }
 
-  @boots_awaited -= 1
-  if @boots_awaited > 0 { return false }
   @clock.booted_at = now
   @running = Node.boot(config)
-  true
 }
 
 pub fn Machine.crash(edit self) {
@@ -162,7 +157,6 @@ pub fn Machine.crash(edit self) {
     if (old self).is_sound(script, config, now) { @is_sound(script, config, now) }
   }
 
-  @boots_awaited += 1
   @running = none
 }
 

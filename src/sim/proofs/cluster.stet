@@ -8,7 +8,7 @@ spec fn Job.is_genuine(self, machines: [Machine], script: Faults, now: Int) -> B
       0 <= index < machines.size and machines[index].has_asked(id, attempt)
     :deliver_reply(index, reply) =>
       0 <= index < machines.size and machines[index].is_genuine(reply, script, now)
-    :boot(_) | :crash(_) | :crash_at_random(_) | :wake(_) | :ask_again(_) => true
+    :boot(_) | :crash(_) | :crash_at_random(_) | :end_crash(_) | :wake(_) | :ask_again(_) => true
   }
 }
 
