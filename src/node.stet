@@ -27,16 +27,15 @@ pub data Config {
 pub type Answer = unknown | synced(Interval) | holdover(Interval)
 
 // What a node did when it was woken. After `polled` or `asked_again`, send the id to each server
-// that it `awaits`. A `gap` is from the node's interval to a majority's offer, and is positive if
+// that it `awaits`.
+pub type Step = polled(RoundId) | asked_again(RoundId, servers: Int) | closed(Outcome, replies: Int)
+
+// How a round ended. A `gap` is from the node's interval to a majority's offer, and is positive if
 // the offer was the later one.
-pub type Step =
-  | idle
-  | polled(RoundId)
-  | asked_again(RoundId, servers: Int)
-  | agreed(replies: Int)
-  | no_majority(replies: Int)
-  | refused(replies: Int, gap: Int)
-  | stepped(replies: Int, gap: Int)
+pub type Outcome = agreed | no_majority | refused(gap: Int) | stepped(gap: Int)
+
+// Says whether a majority made an offer that the node's interval ruled out.
+pub fn Step.is_dispute(self) -> Bool { self is :closed(:refused(_) | :stepped(_), _) }
 
 pub type Node {
   pub readonly config: Config,
@@ -152,7 +151,8 @@ pub fn Node.receive(edit self, reply: Reply, now: Ticks) -> Verdict {
   current.receive(reply, now, @config.drift_limit)
 }
 
-pub fn Node.ask_again(edit self, now: Ticks) -> Step {
+// Returns none if there's nobody to ask, or it isn't the time to.
+pub fn Node.ask_again(edit self, now: Ticks) -> Step? {
   // A node asks again once in a round, from `retry` after its start, if any server is silent.
   claim (result is :asked_again(_, _))
     == (old @open_round is some(current)
@@ -171,7 +171,7 @@ pub fn Node.ask_again(edit self, now: Ticks) -> Step {
       and id == before.id
       and servers == before.votes.count(cast => cast is none)
   } else {
-    result is :idle and self == old self
+    result is none and self == old self
   }
 
   claim @knows_the_same_as(old self) and @is_synced == old @is_synced
@@ -179,20 +179,21 @@ pub fn Node.ask_again(edit self, now: Ticks) -> Step {
   // Asking again moves neither the round's close nor the next poll.
   claim @alarm() == (old self).alarm() and @next_poll == old @next_poll
 
-  due = @retry_alarm() else return :idle
-  edit current = @open_round else return :idle
+  due = @retry_alarm() else return none
+  edit current = @open_round else return none
   silent = @config.servers - current.replies()
-  if not (due <= now < current.deadline) or silent == 0 { return :idle }
+  if not (due <= now < current.deadline) or silent == 0 { return none }
   current.ask_again(now)
   :asked_again(current.id, silent)
 }
 
-pub fn Node.wake(edit self, now: Ticks, edit storage: Disk) -> Step {
+// Returns none if the alarm isn't due yet.
+pub fn Node.wake(edit self, now: Ticks, edit storage: Disk) -> Step? {
   spec limit = (old @config).drift_limit
 
   // Rhythm: a node does nothing until its alarm is due, and sets it at most one period ahead.
-  claim (result is :idle) == (now < (old self).alarm())
-  claim if result is :idle { self == old self } else { @alarm() <= now + @config.poll_every }
+  claim (result is none) == (now < (old self).alarm())
+  claim if result is none { self == old self } else { @alarm() <= now + @config.poll_every }
 
   // Between rounds, the alarm has it poll, under an id that it has never used in any life.
   claim (result is :polled(_)) == (old @open_round is none and now >= (old self).alarm())
@@ -202,24 +203,23 @@ pub fn Node.wake(edit self, now: Ticks, edit storage: Disk) -> Step {
 
   // A round closes once `wait` has passed, and nothing else changes what the node knows.
   claim if old @open_round is some(closed) and now >= closed.sent + @config.wait {
-    @has_just_closed(old self, closed, now, result)
+    result is :closed(outcome, _) and @has_just_closed(old self, closed, now, outcome)
   } else {
-    (result is :idle | :polled(_)) and @knows_the_same_as(old self) and @is_synced == old @is_synced
+    (result is none | :polled(_)) and @knows_the_same_as(old self) and @is_synced == old @is_synced
   }
 
   // Voting: if most servers were right, there's an offer, and only a node that's wrong disputes it.
   claim every true_now: Int {
-    if result is not :idle
+    if result is some(step)
         and old @open_round is some(closed)
         and closed.most_are_right(true_now, now, limit) {
-      result is :agreed(_)
-        or (result is :refused(_, _) | :stepped(_, _) and (old self).is_wrong(true_now, now))
+      step is :closed(:agreed, _) or (step.is_dispute() and (old self).is_wrong(true_now, now))
     }
   }
 
   // That doesn't say that the offer is right. For that, most servers need only be right or silent.
   claim every true_now: Int {
-    if result is :agreed(_) | :stepped(_, _)
+    if result is :closed(:agreed | :stepped(_), _)
         and old @open_round is some(closed)
         and closed.most_are_right_or_silent(true_now, now, limit) {
       @new_ends_are_right(old self, true_now, now)
@@ -227,12 +227,12 @@ pub fn Node.wake(edit self, now: Ticks, edit storage: Disk) -> Step {
   }
 
   // Patience: a node never steps early, and disputes nothing without patience.
-  claim if result is :stepped(_, _) { old @refusals == @config.patience }
-  claim if result is :refused(_, _) { @config.patience is not none }
+  claim if result is :closed(:stepped(_), _) { old @refusals == @config.patience }
+  claim if result is :closed(:refused(_), _) { @config.patience is not none }
 
   // With patience, only a step has it allow a time that its interval had just ruled out.
   claim if @config.patience is not none
-      and result is not :stepped(_, _)
+      and result is not :closed(:stepped(_), _)
       and old @trusted is some(before)
       and before.as_of() <= now {
     @trusted is some(after) and every time: Int {
@@ -240,7 +240,7 @@ pub fn Node.wake(edit self, now: Ticks, edit storage: Disk) -> Step {
     }
   }
 
-  if now < @alarm() { return :idle }
+  if now < @alarm() { return none }
   closed = @open_round.take() else {
     id = storage.issue_round_id()
     @open_round = Round.new(id, @config.servers, sent: now, deadline: now + @config.wait)
@@ -250,31 +250,31 @@ pub fn Node.wake(edit self, now: Ticks, edit storage: Disk) -> Step {
 
   span = vote.decide(closed.votes_at(now, @config.drift_limit)) else {
     @is_synced = false
-    return :no_majority(closed.replies())
+    return :closed(:no_majority, closed.replies())
   }
 
-  @weigh(Estimate { span, as_of: now }, closed.replies())
+  :closed(@weigh(Estimate { span, as_of: now }), closed.replies())
 }
 
 // Holds a majority's offer against what the node already knows.
-fn Node.weigh(edit self, offer: Estimate, replies: Int) -> Step {
+fn Node.weigh(edit self, offer: Estimate) -> Outcome {
   (some(patience), some(trusted)) = (@config.patience, @trusted) else {
     @accept(Trust.of(offer))
-    return :agreed(replies)
+    return :agreed
   }
 
   limit = @config.drift_limit
   gap = trusted.at(offer.as_of, limit).gap_to(offer.at(offer.as_of, limit))
   if gap == 0 {
     @accept(trusted.narrowed_by(offer, limit))
-    :agreed(replies)
+    :agreed
   } else if @refusals < patience {
     @refusals += 1
     @is_synced = false
-    :refused(replies, gap)
+    :refused(gap)
   } else {
     @accept(Trust.of(offer))
-    :stepped(replies, gap)
+    :stepped(gap)
   }
 }
 
@@ -298,14 +298,19 @@ spec fn Node.has_just_polled(self, id: RoundId, now: Ticks) -> Bool {
 }
 
 // Says whether this is the node `before`, once it has closed its round. The next poll is due a
-// period after the last, however the round ended, and the vote alone decides whether there's an
-// offer.
-spec fn Node.has_just_closed(self, before: Node, closed: Round, now: Ticks, step: Step) -> Bool {
+// period after the last, and the vote alone decides whether there's an offer.
+spec fn Node.has_just_closed(
+  self,
+  before: Node,
+  closed: Round,
+  now: Ticks,
+  outcome: Outcome,
+) -> Bool {
   @open_round is none
     and @alarm() == closed.sent + @config.poll_every
     and match vote.decide(closed.votes_at(now, @config.drift_limit)) {
-      some(span) => @has_weighed(before, Estimate { span, as_of: now }, step)
-      none => step is :no_majority(_) and not @is_synced and @knows_the_same_as(before)
+      some(span) => @has_weighed(before, Estimate { span, as_of: now }, outcome)
+      none => outcome is :no_majority and not @is_synced and @knows_the_same_as(before)
     }
 }
 
@@ -326,28 +331,28 @@ spec fn Node.new_ends_are_right(self, before: Node, true_now: Int, now: Ticks) -
 }
 
 // Says whether this is what the rules make of the node `before`, given a majority's offer.
-spec fn Node.has_weighed(self, before: Node, offer: Estimate, step: Step) -> Bool {
+spec fn Node.has_weighed(self, before: Node, offer: Estimate, outcome: Outcome) -> Bool {
   has_accepted = @is_synced and @refusals == 0
   (some(patience), some(trusted)) = (@config.patience, before.trusted)
-    else return step is :agreed(_) and has_accepted and @trusted == Trust.of(offer)
+    else return outcome is :agreed and has_accepted and @trusted == Trust.of(offer)
 
   own = trusted.at(offer.as_of, @config.drift_limit)
   offered = offer.at(offer.as_of, @config.drift_limit)
   do_share = max(own.earliest, offered.earliest) <= min(own.latest, offered.latest)
-  match step {
-    :agreed(_) =>
+  match outcome {
+    :agreed =>
       do_share and has_accepted and @trusted == trusted.narrowed_by(offer, @config.drift_limit)
-    :refused(_, gap) => not do_share
+    :refused(gap) => not do_share
       and gap == own.gap_to(offered)
       and before.refusals < patience
       and not @is_synced
       and @refusals == before.refusals + 1
       and @trusted == before.trusted
-    :stepped(_, gap) => not do_share
+    :stepped(gap) => not do_share
       and gap == own.gap_to(offered)
       and before.refusals >= patience
       and has_accepted
       and @trusted == Trust.of(offer)
-    :idle | :polled(_) | :asked_again(_, _) | :no_majority(_) => false
+    :no_majority => false
   }
 }

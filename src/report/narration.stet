@@ -1,4 +1,5 @@
 // Tells a run's story, with a line for an event.
+import /src/node { Outcome }
 import /src/sim/cluster { Plan }
 import /src/sim/events { Event, Happening, Status }
 import ./units
@@ -6,10 +7,9 @@ import ./units
 // Says whether an event belongs in the short log, which leaves out a synced node's routine.
 pub fn is_notable(event: Event) -> Bool {
   match event.what {
-    :woke(:agreed(_)) => event.before is not :up(:synced(_)) or event.is_wrong()
-    :woke(:no_majority(_) | :refused(_, _) | :stepped(_, _)) => true
-    :booted(_) | :crashed | :ended => true
-    :woke(:polled(_) | :asked_again(_, _) | :idle) | :received(_, _) => false
+    :woke(:closed(:agreed, _)) => event.before is not :up(:synced(_)) or event.is_wrong()
+    :woke(:closed(_, _)) | :booted(_) | :crashed | :ended => true
+    :woke(:polled(_) | :asked_again(_, _)) | :received(_, _) => false
   }
 }
 
@@ -42,18 +42,21 @@ fn happening_text(what: Happening, servers: Int) -> Text {
     :booted(error) =>
       "booted, with a clock {error.abs()} ppm {if error < 0 { "slow" } else { "fast" }}"
     :crashed => "crashed"
-    :woke(:idle) => "had nothing to do"
     :woke(:polled(id)) => "began round {Int(id)}"
     :woke(:asked_again(id, asked)) => "asked {asked} of {servers} again in round {Int(id)}"
-    :woke(:agreed(replies)) => "majority: {replies} of {servers} replied"
-    :woke(:no_majority(replies)) => "no majority: {replies} of {servers} replied"
-    :woke(:refused(replies, gap)) =>
-      "refused a majority {gap_text(gap)}: {replies} of {servers} replied"
-    :woke(:stepped(replies, gap)) =>
-      "stepped to a majority {gap_text(gap)}: {replies} of {servers} replied"
+    :woke(:closed(outcome, replies)) => "{outcome_text(outcome)}: {replies} of {servers} replied"
     :received(reply, verdict) =>
       "server {reply.server + 1}'s reply to round {Int(reply.round)}: {verdict.name}"
     :ended => "end of the run"
+  }
+}
+
+fn outcome_text(outcome: Outcome) -> Text {
+  match outcome {
+    :agreed => "majority"
+    :no_majority => "no majority"
+    :refused(gap) => "refused a majority {gap_text(gap)}"
+    :stepped(gap) => "stepped to a majority {gap_text(gap)}"
   }
 }
 

@@ -60,7 +60,7 @@ test "a line warns just when the node missed, and the short log hides no such ro
       expect is_notable(event)
     }
 
-    if event.what is :woke(:refused(_, _) | :stepped(_, _)) { expect is_notable(event) }
+    if event.is_dispute() { expect is_notable(event) }
     if event.what is :woke(:asked_again(_, _)) { expect not is_notable(event) }
   }
 }
@@ -69,8 +69,8 @@ expect happening_text(:booted(-7), 5) == "booted, with a clock 7 ppm slow"
 expect happening_text(:booted(7), 5) == "booted, with a clock 7 ppm fast"
 
 test "a gap is always in seconds, with six decimals" {
-  expect happening_text(:woke(:refused(2, 3_600_000_050)), 3)
+  expect happening_text(:woke(:closed(:refused(3_600_000_050), 2)), 3)
     == "refused a majority 3600.000050s ahead: 2 of 3 replied"
-  expect happening_text(:woke(:stepped(1, -1)), 1)
+  expect happening_text(:woke(:closed(:stepped(-1), 1)), 1)
     == "stepped to a majority 0.000001s behind: 1 of 1 replied"
 }

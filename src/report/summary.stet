@@ -1,5 +1,6 @@
 // Adds a run's events up into a table with a row for each node, and a verdict.
 import unicode
+import /src/node { Outcome }
 import /src/sim/events { Event, Status }
 import /src/sim/network { Traffic }
 import ./interlude { Interlude }
@@ -48,18 +49,10 @@ fn Tally.add(edit self, event: Event, passed: Interlude) {
 
   // An interval is at its widest just before it's replaced or lost, which is always at an event.
   if event.before.span() is some(span) { @widest = max(span.width(), @widest else 0) }
-  if event.what is :woke(:agreed(_) | :no_majority(_) | :refused(_, _) | :stepped(_, _)) {
-    @add_round(event.after)
-  }
 
   match event.what {
     :crashed => @crashes += 1
-    :woke(:agreed(_)) => @agreed += 1
-    :woke(:refused(_, _)) => @refused += 1
-    :woke(:stepped(_, _)) => {
-      @agreed += 1
-      @stepped += 1
-    }
+    :woke(:closed(outcome, _)) => @add_round(outcome, event.after)
     :received(_, :counted) => @votes += 1
     :received(_, :repeated) => @repeated += 1
     :received(_, :stale) => @stale += 1
@@ -68,8 +61,18 @@ fn Tally.add(edit self, event: Event, passed: Interlude) {
   }
 }
 
-fn Tally.add_round(edit self, after: Status) {
+fn Tally.add_round(edit self, outcome: Outcome, after: Status) {
   @rounds += 1
+  match outcome {
+    :agreed => @agreed += 1
+    :refused(_) => @refused += 1
+    :stepped(_) => {
+      @agreed += 1
+      @stepped += 1
+    }
+    :no_majority => {}
+  }
+
   span = after.span() else return
   @total_width += span.width()
   @widths += 1

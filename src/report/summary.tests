@@ -41,8 +41,8 @@ test "each stretch of time and each reply goes in its own column" {
     seen.push(event_at(3, :received(reply, :stale), :up(:unknown), :up(:unknown)))
   }
 
-  seen.push(event_at(100, :woke(:agreed(4)), :up(:unknown), synced(90, 110)))
-  seen.push(event_at(500, :woke(:no_majority(0)), synced(480, 520), holdover(480, 520)))
+  seen.push(event_at(100, :woke(:closed(:agreed, 4)), :up(:unknown), synced(90, 110)))
+  seen.push(event_at(500, :woke(:closed(:no_majority, 0)), synced(480, 520), holdover(480, 520)))
   seen.push(event_at(800, :crashed, holdover(770, 830), :down))
   seen.push(event_at(1000, :ended, :down, :down))
   expect summary_of(seen).text(Traffic { sent: 9, lost: 3, repeated: 2, late: 1 }) == """
@@ -57,7 +57,7 @@ test "each stretch of time and each reply goes in its own column" {
 
 test "the verdict names the first miss, even if that event mends it" {
   summary = summary_of([
-    event_at(5000, :woke(:agreed(3)), synced(0, 4999), synced(0, 5000)),
+    event_at(5000, :woke(:closed(:agreed, 3)), synced(0, 4999), synced(0, 5000)),
     event_at(9000, :ended, synced(9001, 9500), synced(9001, 9500)),
   ])
 
@@ -72,9 +72,9 @@ fn Summary.cell(self, heading: Text) -> Text {
 
 fn typical_of(widths: [Int]) -> Text {
   var seen = List<Event>()
-  seen.push(event_at(1, :woke(:no_majority(0)), :up(:unknown), :up(:unknown)))
+  seen.push(event_at(1, :woke(:closed(:no_majority, 0)), :up(:unknown), :up(:unknown)))
   for width in widths {
-    seen.push(event_at(1, :woke(:no_majority(0)), holdover(0, width), holdover(0, width)))
+    seen.push(event_at(1, :woke(:closed(:no_majority, 0)), holdover(0, width), holdover(0, width)))
   }
 
   summary_of(seen).cell("typical")
@@ -94,7 +94,7 @@ test "typical is exact when the widths add up to more than 64 bits" {
 test "wrong adds up the time ahead and the time behind, between events too" {
   // This interval stands still. It's ahead for the first 20, and behind from 51 on.
   summary = summary_of([
-    event_at(0, :woke(:agreed(1)), :up(:unknown), synced(20, 50)),
+    event_at(0, :woke(:closed(:agreed, 1)), :up(:unknown), synced(20, 50)),
     event_at(100, :ended, synced(20, 50), synced(20, 50)),
   ])
 
@@ -103,7 +103,7 @@ test "wrong adds up the time ahead and the time behind, between events too" {
 
 test "events at one instant add nothing to wrong" {
   summary = summary_of([
-    event_at(0, :woke(:agreed(1)), :up(:unknown), synced(20, 50)),
+    event_at(0, :woke(:closed(:agreed, 1)), :up(:unknown), synced(20, 50)),
     event_at(0, :woke(:polled(RoundId(2))), synced(20, 50), synced(20, 50)),
     event_at(10, :ended, synced(30, 60), synced(30, 60)),
   ])
@@ -113,7 +113,7 @@ test "events at one instant add nothing to wrong" {
 
 test "wrong shows a miss of one microsecond that lasts no time" {
   summary = summary_of([
-    event_at(5, :woke(:agreed(1)), :up(:unknown), synced(6, 9)),
+    event_at(5, :woke(:closed(:agreed, 1)), :up(:unknown), synced(6, 9)),
     event_at(5, :crashed, synced(6, 9), :down),
     event_at(10, :ended, :down, :down),
   ])

@@ -84,7 +84,7 @@ pub fn run<E>(plan: Plan, report: fn(Event) fails E) -> Traffic {
 
   // Nor does a node refuse a majority or step to one, whatever its patience.
   claim before announce(event, _) {
-    if plan.is_fair() { event.what is not :woke(:refused(_, _) | :stepped(_, _)) }
+    if plan.is_fair() { not event.is_dispute() }
   }
 
   var cluster = Cluster.new(plan)
@@ -164,8 +164,7 @@ fn Cluster.wake(edit self, index: Int) -> Event? {
   claim @is_right(result)
 
   before = @status(index)
-  step = @machines[index].wake(@now)
-  if step is :idle { return none }  // This alarm was set before a crash.
+  step = @machines[index].wake(@now) else return none  // This alarm was set before a crash.
   if step is :polled(id) {
     @send_requests(index, id, :first)
     if @machines[index].retry_alarm() is some(due) { @jobs.add(due, :ask_again(index)) }
@@ -180,9 +179,8 @@ fn Cluster.ask_again(edit self, index: Int) -> Event? {
   claim @is_right(result)
 
   before = @status(index)
-  step = @machines[index].ask_again(@now)
-  :asked_again(id, _) = step else return none
-  @send_requests(index, id, :second)
+  step = try @machines[index].ask_again(@now)
+  if step is :asked_again(id, _) { @send_requests(index, id, :second) }
   @event(index, :woke(step), before)
 }
 

@@ -7,7 +7,7 @@ import ./rules { check_rules }
 test "on a calm network, every round of every node agrees" {
   seen = events_of(calm)
   check_rules(calm, seen)
-  expect seen.count(event => event.what == :woke(:agreed(3))) == 12
+  expect seen.count(event => event.what == :woke(:closed(:agreed, 3))) == 12
   expect count_replies(seen, :counted) == 36 and not is_ever_wrong(seen)
 }
 
@@ -27,13 +27,13 @@ test "a node holds over while it's cut off, or most servers are down" {
   plan = Plan { ..calm, faults }
   seen = events_of(plan)
   check_rules(plan, seen)
-  expect times_of(seen, what => what is :woke(:no_majority(_))) == [21, 31, 41]
-  expect times_of(seen, what => what is :woke(:agreed(_))) == [1, 11, 51]
+  expect times_of(seen, what => what is :woke(:closed(:no_majority, _))) == [21, 31, 41]
+  expect times_of(seen, what => what is :woke(:closed(:agreed, _))) == [1, 11, 51]
 }
 
 test "a cut stops a node's requests, and replies that are already on their way" {
   plan = Plan { ..calm, faults: Faults { cuts: [window(each("1@..1us", "1@1us..1s"))] } }
-  expect times_of(events_of(plan), what => what is :woke(:no_majority(0))) == [1]
+  expect times_of(events_of(plan), what => what is :woke(:closed(:no_majority, 0))) == [1]
 }
 
 test "a seed always gives the same run" {

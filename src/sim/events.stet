@@ -33,5 +33,12 @@ pub fn Status.is_wrong_at(self, true_time: Int) -> Bool {
   @span() is some(span) and not span.has(true_time)
 }
 
+pub fn Event.is_dispute(self) -> Bool {
+  // The claim that a fair run has no dispute would hold of a version that left some out.
+  claim result == (@what is :woke(:closed(outcome, _)) and outcome is not :agreed | :no_majority)
+
+  @what is :woke(step) and step.is_dispute()
+}
+
 // Says whether the node's interval missed the true time, just before this event or just after.
 pub fn Event.is_wrong(self) -> Bool { @before.is_wrong_at(@time) or @after.is_wrong_at(@time) }

@@ -160,7 +160,7 @@ pub fn Machine.crash(edit self) {
   @running = none
 }
 
-pub fn Machine.wake(edit self, now: Int) -> Step {
+pub fn Machine.wake(edit self, now: Int) -> Step? {
   claim if result is :polled(id) {
     @storage.issued.has(id) and not (old @storage).issued.has(id)
   }
@@ -177,7 +177,7 @@ pub fn Machine.wake(edit self, now: Int) -> Step {
   // The offer then shares the true time with the node's interval, so there's nothing to dispute.
   claim every script: Faults, config: Config {
     if (old self).is_sound(script, config, now) and has_honest_majority(script, config) {
-      result is not :refused(_, _) | :stepped(_, _)
+      result is not some(step) or not step.is_dispute()
     }
   } by {
     honest_majority_carries(old self, script, config, now)
@@ -187,21 +187,21 @@ pub fn Machine.wake(edit self, now: Int) -> Step {
   // A node can't stay right by never agreeing. Votes from a majority that's honest always do it.
   claim every script: Faults, config: Config {
     if (old self).is_sound(script, config, now) and (old self).has_honest_quorum(script, config) {
-      result is :idle | :agreed(_)
+      result is none | :closed(:agreed, _)
     }
   } by {
     honest_quorum_carries(old self, script, config, now)
     trust_keeps_the_truth(old self, script, config, now)  // So the offer isn't refused.
   }
 
-  edit running = @running else return :idle
+  edit running = @running else return none
   step = running.wake(@clock.read(now), edit @storage)
   if step is :polled(_) { @polled_at = proof_only(now) }
   step
 }
 
-pub fn Machine.ask_again(edit self, now: Int) -> Step {
-  claim result is :idle or (result is :asked_again(id, _) and @has_asked(id, :second))
+pub fn Machine.ask_again(edit self, now: Int) -> Step? {
+  claim result is none or (result is :asked_again(id, _) and @has_asked(id, :second))
 
   // No round asks again twice, in any of the node's lives.
   claim if result is :asked_again(id, _) { not (old self).has_asked(id, :second) }
@@ -209,7 +209,7 @@ pub fn Machine.ask_again(edit self, now: Int) -> Step {
     if (old self).is_sound(script, config, now) { @is_sound(script, config, now) }
   }
 
-  edit running = @running else return :idle
+  edit running = @running else return none
   step = running.ask_again(@clock.read(now))
   if step is :asked_again(_, _) { @retried_at = proof_only(now) }
   step

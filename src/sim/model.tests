@@ -3,7 +3,7 @@
 // node's code, so that one slip can't change both.
 import /src/disk { RoundId }
 import /src/interval { Interval }
-import /src/node { Config, Step }
+import /src/node { Config, Outcome }
 import /src/round { Reply, Verdict }
 import ./events { Event, Status }
 
@@ -75,9 +75,10 @@ fn Model.follow(edit self, event: Event) {
       expect asked == @config.servers - @votes.size
       @asked_again = now
     }
-    :woke(step) => {
+    :woke(:closed(outcome, replies)) => {
       expect @open_round is not none and @is_past_wait(now)
-      expect step == @close_round(now)
+      expect replies == @votes.size
+      expect outcome == @close_round(now)
     }
     :received(reply, verdict) => expect verdict == @receive(reply, now)
     :booted(_) | :crashed | :ended => {}
@@ -115,26 +116,26 @@ fn Model.receive(edit self, reply: Reply, now: Int) -> Verdict {
   :counted
 }
 
-fn Model.close_round(edit self, now: Int) -> Step {
+fn Model.close_round(edit self, now: Int) -> Outcome {
   spans = @votes.values().map(vote => @carry(vote, now))
   silent = @config.servers - spans.size
   needed = @config.servers / 2 + 1
   edges = spans.map(span => span.earliest) + spans.map(span => span.latest)
   @open_round = none
   @is_synced = edges.any(time => backers(spans, time) >= needed)
-  if not @is_synced { return :no_majority(spans.size) }
+  if not @is_synced { return :no_majority }
   possible = edges.filter(time => backers(spans, time) + silent >= needed).sorted()
   offer = Belief { low: possible[0], high: possible[possible.size - 1], ticks: now }
-  step = @consider(offer, spans.size)
-  @is_synced = step is not :refused(_, _)
+  outcome = @consider(offer)
+  @is_synced = outcome is not :refused(_)
   @refusals = if @is_synced { 0 } else { @refusals + 1 }
-  step
+  outcome
 }
 
-fn Model.consider(edit self, offer: Belief, replies: Int) -> Step {
+fn Model.consider(edit self, offer: Belief) -> Outcome {
   (some(patience), some((low, high))) = (@config.patience, @trusted) else {
     @trusted = (offer, offer)
-    return :agreed(replies)
+    return :agreed
   }
 
   offered = @carry(offer, offer.ticks)
@@ -148,13 +149,13 @@ fn Model.consider(edit self, offer: Belief, replies: Int) -> Step {
       if offered.latest <= latest { offer } else { high },
     )
 
-    return :agreed(replies)
+    return :agreed
   }
 
   gap = if ahead > 0 { ahead } else { -behind }
-  if @refusals != patience { return :refused(replies, gap) }
+  if @refusals != patience { return :refused(gap) }
   @trusted = (offer, offer)
-  :stepped(replies, gap)
+  :stepped(gap)
 }
 
 fn backers(spans: [Interval], time: Int) -> Int {

@@ -55,17 +55,16 @@ pub fn check_rules(plan: Plan, seen: [Event]) {
           watch.voters.add(reply.server)
         }
       }
-      :woke(:agreed(replies) | :stepped(replies, _)) => {
+      :woke(:closed(:agreed | :stepped(_), replies)) => {
         expect replies == watch.voters.size and 2 * replies > plan.config.servers
         expect event.after is :up(:synced(_))
         watch.current = none
       }
-      :woke(:no_majority(replies) | :refused(replies, _)) => {
+      :woke(:closed(:no_majority | :refused(_), replies)) => {
         expect replies == watch.voters.size and event.after.span() == event.before.span()
         expect event.after is :up(:holdover(_)) | :up(:unknown)
         watch.current = none
       }
-      :woke(:idle) => panic("a node was woken for nothing")
       :ended => expect event.after == event.before
     }
 
@@ -74,7 +73,7 @@ pub fn check_rules(plan: Plan, seen: [Event]) {
 }
 
 fn Watch.check_patience(edit self, patience: Int, event: Event) {
-  if event.what is :woke(:stepped(_, _)) {
+  if event.what is :woke(:closed(:stepped(_), _)) {
     expect @refusals == patience
   } else if event.what is not :crashed and event.before.span() is some(before) {
     expect event.after.span() is some(after)
@@ -82,8 +81,8 @@ fn Watch.check_patience(edit self, patience: Int, event: Event) {
       and after.latest <= before.latest
   }
 
-  if event.what is :woke(:refused(_, _)) { @refusals += 1 }
-  if event.what is :woke(:agreed(_) | :stepped(_, _)) | :crashed { @refusals = 0 }
+  if event.what is :woke(:closed(:refused(_), _)) { @refusals += 1 }
+  if event.what is :woke(:closed(:agreed | :stepped(_), _)) | :crashed { @refusals = 0 }
 }
 
 // Between its events, a node neither gains nor loses an interval. It never narrows one, or

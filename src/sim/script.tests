@@ -75,6 +75,12 @@ fn check_rounds(plan: Plan, own: [Event]) {
   for event in own {
     expect may_be_wrong or not event.before.is_wrong_at(event.time)
     this_round = Stretch { start: last_poll, end: event.time }
+
+    // It takes a wrong node or a wrong offer to make a dispute.
+    if event.is_dispute() {
+      expect event.before.is_wrong_at(event.time) or not is_good_round(plan, this_round)
+    }
+
     match event.what {
       :woke(:polled(id)) => {
         asked_at[(Int(id), :first)] = event.time
@@ -87,21 +93,15 @@ fn check_rounds(plan: Plan, own: [Event]) {
       }
       // A node is only wrong after a round with too many liars, and the next good round mends it,
       // unless the node has patience and keeps a part of its interval.
-      :woke(:agreed(_)) => {
+      :woke(:closed(:agreed, _)) => {
         keeps_part = plan.config.patience is not none and event.before.span() is not none
         may_be_wrong = (keeps_part and may_be_wrong) or not is_good_round(plan, this_round)
       }
-      // It takes a wrong node or a wrong offer to make a dispute, and a good step mends the node.
-      :woke(:refused(_, _) | :stepped(_, _)) => {
-        expect event.before.is_wrong_at(event.time) or not is_good_round(plan, this_round)
-        if event.what is :woke(:stepped(_, _)) {
-          may_be_wrong = not is_good_round(plan, this_round)
-        }
-      }
-      :woke(:no_majority(_)) => expect not (is_in_limit
+      :woke(:closed(:stepped(_), _)) => may_be_wrong = not is_good_round(plan, this_round)
+      :woke(:closed(:no_majority, _)) => expect not (is_in_limit
         and loses_nothing(plan, event.node, this_round)
         and are_most(plan, this_round, told => told == 0))
-      :woke(:idle) | :booted(_) | :crashed | :ended => {}
+      :woke(:closed(:refused(_), _)) | :booted(_) | :crashed | :ended => {}
     }
 
     expect may_be_wrong or not event.after.is_wrong_at(event.time)

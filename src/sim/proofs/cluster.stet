@@ -16,8 +16,6 @@ spec fn Cluster.may_do(self, job: Job) -> Bool {
   not @plan.is_fair() or job.is_genuine(@machines, @plan.faults, @now)
 }
 
-spec fn Cluster.is_right(self, outcome: Event?) -> Bool {
-  not (@plan.is_fair()
-    and outcome is some(event)
-    and (event.is_wrong() or event.what is :woke(:refused(_, _) | :stepped(_, _))))
+spec fn Cluster.is_right(self, reported: Event?) -> Bool {
+  not (@plan.is_fair() and reported is some(event) and (event.is_wrong() or event.is_dispute()))
 }

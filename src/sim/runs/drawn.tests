@@ -41,7 +41,7 @@ fn check_drawn_run(seed: Int, recipe: Recipe) {
   // Rule 6 of NOTES.md holds too, if most servers are honest and the clocks keep to the limit.
   if not recipe.all_may_lie and recipe.wild_clocks == 0.0 {
     expect not is_ever_wrong(seen)
-    expect not seen.any(event => event.what is :woke(:refused(_, _) | :stepped(_, _)))
+    expect not seen.any(event => event.is_dispute())
   }
 }
 

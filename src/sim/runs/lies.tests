@@ -12,7 +12,7 @@ test "one liar in three is outvoted, and two that collude fool the nodes" {
     plan = Plan { ..calm, faults: Faults { lies: [Lie { window: window(liars), offset: 2s }] } }
     seen = events_of(plan)
     check_rules(plan, seen)
-    expect seen.count(event => event.what == :woke(:agreed(3))) == 12
+    expect seen.count(event => event.what == :woke(:closed(:agreed, 3))) == 12
     expect is_ever_wrong(seen) == is_fooled
   }
 }
@@ -39,7 +39,7 @@ fn world_of(plan: Plan) -> List<(Int, Int, Happening)> {
       event.time,
       event.node,
       match event.what {
-        :woke(:refused(replies, _) | :stepped(replies, _)) => :woke(:agreed(replies))
+        :woke(:closed(_, replies)) if event.is_dispute() => :woke(:closed(:agreed, replies))
         else => event.what
       },
     )

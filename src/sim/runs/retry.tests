@@ -19,7 +19,7 @@ test "asking again wins the votes that a short cut or outage cost" {
   seen = events_of(plan)
   check_rules(plan, seen)
   expect times_of(seen, what => what is :woke(:asked_again(_, _))) == [0]
-  expect seen.count(event => event.what == :woke(:agreed(3))) == 12
+  expect seen.count(event => event.what == :woke(:closed(:agreed, 3))) == 12
 }
 
 test "a run in which every server votes in time is the same with a retry" {
@@ -36,9 +36,9 @@ test "first replies that come after the second requests make no node wrong" {
 
 // Returns when the node began each round, and when it closed each.
 fn rhythm_of(seen: [Event], node: Int) -> (List<Int>, List<Int>) {
-  own = seen.filter(event => event.node == node and event.what is :woke(_))
+  own = seen.filter(event => event.node == node)
   polls = own.filter(event => event.what is :woke(:polled(_)))
-  closes = own.filter(event => event.what is not :woke(:polled(_) | :asked_again(_, _)))
+  closes = own.filter(event => event.what is :woke(:closed(_, _)))
   (polls.map(event => event.time), closes.map(event => event.time))
 }
 
