@@ -7,7 +7,7 @@ import ./disk { Disk, RoundId }
 import ./drift { Ticks }
 import ./estimate { Estimate }
 import ./interval { Interval }
-import ./round { Reply, Round, Verdict }
+import ./round { Reply, Round, ReplyFate }
 import ./trust { Trust }
 import ./vote
 
@@ -116,7 +116,7 @@ pub fn Node.awaits(self, server: Int) -> Bool {
   @open_round is some(current) and current.votes[server] is none
 }
 
-pub fn Node.receive(edit self, reply: Reply, now: Ticks) -> Verdict {
+pub fn Node.receive(edit self, reply: Reply, now: Ticks) -> ReplyFate {
   // A reply counts just when it's the server's first to the open round, and is in time.
   claim (result is :counted)
     == (old @open_round is some(current)

@@ -12,7 +12,7 @@ pub type Attempt = first | second
 pub data Reply { round: RoundId, attempt: Attempt, server: Int, reading: Reading }
 
 // What became of a reply. Only one that's `counted` has any effect.
-pub type Verdict = counted | repeated | stale | unknown_server
+pub type ReplyFate = counted | repeated | stale | unknown_server
 
 pub type Round {
   pub readonly id: RoundId,
@@ -56,7 +56,7 @@ pub fn Round.sent_at(self, attempt: Attempt) -> Ticks? {
 
 // A reply to the first request may come after the second was sent, with a reading from before it.
 // So each round trip runs from the request that the reply answers, and not from the latest one.
-pub fn Round.receive(edit self, reply: Reply, now: Ticks, limit: drift.Limit) -> Verdict {
+pub fn Round.receive(edit self, reply: Reply, now: Ticks, limit: drift.Limit) -> ReplyFate {
   require @sent_at(reply.attempt) is not some(sent) or sent <= now
   claim (result is :counted)
     == (reply.round == @id

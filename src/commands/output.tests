@@ -100,8 +100,8 @@ test "the table doesn't clear a node that was an hour out for minutes of a week"
 
 test "the table tells a small share from a smaller one, and both from no miss" with scenarios {
   with_tool(() => {
-    script = "--lie 1-5@30s..40s=+2s --crash 2@38s..41s --cut 3@30s..40s"
-    expect run_command("{exact} --nodes 3 -q --duration 6h {script}") == CommandResult {
+    faults = "--lie 1-5@30s..40s=+2s --crash 2@38s..41s --cut 3@30s..40s"
+    expect run_command("{exact} --nodes 3 -q --duration 6h {faults}") == CommandResult {
       exit_code: 1,
       stdout: """
               0:00:00.000000                                6:00:00.000000

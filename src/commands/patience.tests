@@ -53,8 +53,8 @@ test "patient nodes sit the same collusion out" with scenarios {
 test "a patient node keeps one end of its interval, and takes the other" with scenarios {
   with_tool(() => {
     cluster = "--patience 3 -v --servers 3 --duration 5s --poll 1s --drift-limit 5000"
-    script = "--lie 3@1s..2s=+9ms --outage 2@1s..2s --outage 2-3@2s..3s"
-    expect run_command("{exact} {cluster} {script}") == CommandResult {
+    faults = "--lie 3@1s..2s=+9ms --outage 2@1s..2s --outage 2-3@2s..3s"
+    expect run_command("{exact} {cluster} {faults}") == CommandResult {
       stdout: """
         0:00:00.000000  node 1  unknown                             booted, with a clock 0 ppm fast
         0:00:00.000000  node 1  unknown                             began round 1
@@ -99,8 +99,8 @@ test "a patient node keeps one end of its interval, and takes the other" with sc
 test "an offer that touches is shared, and one a microsecond off is stepped to" with scenarios {
   with_tool(() => {
     cluster = "--patience 0 --servers 1 --duration 35s --poll 10s --drift-limit 0"
-    script = "--lie 1@10s..15s=+5us --lie 1@20s..25s=+6us"
-    expect run_command("{exact} {cluster} {script}") == CommandResult {
+    faults = "--lie 1@10s..15s=+5us --lie 1@20s..25s=+6us"
+    expect run_command("{exact} {cluster} {faults}") == CommandResult {
       exit_code: 1,
       stdout: """
         0:00:00.000000  node 1  unknown                             booted, with a clock 0 ppm fast
@@ -129,8 +129,8 @@ test "an offer that touches is shared, and one a microsecond off is stepped to" 
 test "a lie that outlasts a node's patience has it refuse the truth" with scenarios {
   with_tool(() => {
     cluster = "--patience 2 --servers 3 --duration 100s --poll 10s --drift-limit 200"
-    script = "--lie 2-3@10s..55s=+2s --outage 3@20s..25s"
-    expect run_command("{exact} {cluster} {script}") == CommandResult {
+    faults = "--lie 2-3@10s..55s=+2s --outage 3@20s..25s"
+    expect run_command("{exact} {cluster} {faults}") == CommandResult {
       exit_code: 1,
       stdout: """
         0:00:00.000000  node 1  unknown                             booted, with a clock 0 ppm fast
@@ -164,8 +164,8 @@ test "a lie that outlasts a node's patience has it refuse the truth" with scenar
 test "sharing and crashing clear a node's refusals" with scenarios {
   with_tool(() => {
     cluster = "--patience 1 --servers 3 --duration 80s --poll 10s --drift-limit 200"
-    script = "--lie 1-3@10s..15s=-1s --lie 1-3@30s..55s=-1s --crash 1@34s..38s"
-    expect run_command("{exact} {cluster} {script}") == CommandResult {
+    faults = "--lie 1-3@10s..15s=-1s --lie 1-3@30s..55s=-1s --crash 1@34s..38s"
+    expect run_command("{exact} {cluster} {faults}") == CommandResult {
       exit_code: 1,
       stdout: """
         0:00:00.000000  node 1  unknown                             booted, with a clock 0 ppm fast

@@ -5,8 +5,8 @@ import /src/main { cells_of, exact, with_tool }
 test "a vote that's won by asking again is timed from the second request" with scenarios {
   with_tool(() => {
     cluster = "-v --servers 3 --duration 20s --retry 400ms"
-    script = "--outage 2-3@..200ms"
-    expect run_command("{exact} {cluster} {script}") == CommandResult {
+    faults = "--outage 2-3@..200ms"
+    expect run_command("{exact} {cluster} {faults}") == CommandResult {
       stdout: """
         0:00:00.000000  node 1  unknown                             booted, with a clock 0 ppm fast
         0:00:00.000000  node 1  unknown                             began round 1
@@ -40,8 +40,8 @@ test "a vote that's won by asking again is timed from the second request" with s
 test "a server that stays silent is only asked twice" with scenarios {
   with_tool(() => {
     cluster = "-v --servers 3 --duration 20s --retry 500ms"
-    script = "--outage 2-3@10s.."
-    expect run_command("{exact} {cluster} {script}") == CommandResult {
+    faults = "--outage 2-3@10s.."
+    expect run_command("{exact} {cluster} {faults}") == CommandResult {
       stdout: """
         0:00:00.000000  node 1  unknown                             booted, with a clock 0 ppm fast
         0:00:00.000000  node 1  unknown                             began round 1
@@ -73,8 +73,8 @@ test "a server that stays silent is only asked twice" with scenarios {
 test "a node that's cut off logs its asking, and sends nothing" with scenarios {
   with_tool(() => {
     cluster = "-v --servers 3 --duration 40s --retry 500ms"
-    script = "--cut 1@10s..16200ms --cut 1@30s.."
-    expect run_command("{exact} {cluster} {script}") == CommandResult {
+    faults = "--cut 1@10s..16200ms --cut 1@30s.."
+    expect run_command("{exact} {cluster} {faults}") == CommandResult {
       stdout: """
         0:00:00.000000  node 1  unknown                             booted, with a clock 0 ppm fast
         0:00:00.000000  node 1  unknown                             began round 1
@@ -111,8 +111,8 @@ test "a node that's cut off logs its asking, and sends nothing" with scenarios {
 test "a crash drops a round's second asking" with scenarios {
   with_tool(() => {
     cluster = "-v --servers 3 --duration 5s --retry 500ms"
-    script = "--outage 2-3@..600ms --crash 1@200ms..300ms"
-    expect run_command("{exact} {cluster} {script}") == CommandResult {
+    faults = "--outage 2-3@..600ms --crash 1@200ms..300ms"
+    expect run_command("{exact} {cluster} {faults}") == CommandResult {
       stdout: """
         0:00:00.000000  node 1  unknown                             booted, with a clock 0 ppm fast
         0:00:00.000000  node 1  unknown                             began round 1
@@ -145,8 +145,8 @@ test "a crash drops a round's second asking" with scenarios {
 test "a second request meets its own moment's lie, and isn't in the short log" with scenarios {
   with_tool(() => {
     cluster = "--servers 3 --duration 40s --retry 250ms --patience 1"
-    script = "--outage 2-3@10s..16100ms --lie 2-3@16200ms..20s=+2s"
-    expect run_command("{exact} {cluster} {script}") == CommandResult {
+    faults = "--outage 2-3@10s..16100ms --lie 2-3@16200ms..20s=+2s"
+    expect run_command("{exact} {cluster} {faults}") == CommandResult {
       stdout: """
         0:00:00.000000  node 1  unknown                             booted, with a clock 0 ppm fast
         0:00:01.000000  node 1  synced   0:00:01.000001 ±0.205ms    majority: 3 of 3 replied

@@ -45,8 +45,8 @@ fn happening_text(what: Happening, servers: Int) -> Text {
     :woke(:polled(id)) => "began round {Int(id)}"
     :woke(:asked_again(id, asked)) => "asked {asked} of {servers} again in round {Int(id)}"
     :woke(:closed(outcome, replies)) => "{outcome_text(outcome)}: {replies} of {servers} replied"
-    :received(reply, verdict) =>
-      "server {reply.server + 1}'s reply to round {Int(reply.round)}: {verdict.name}"
+    :received(reply, fate) =>
+      "server {reply.server + 1}'s reply to round {Int(reply.round)}: {fate.name}"
     :ended => "end of the run"
   }
 }

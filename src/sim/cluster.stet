@@ -222,8 +222,8 @@ fn Cluster.deliver_reply(edit self, index: Int, reply: Reply) -> Event? {
 
   if @plan.faults.is_cut_off(index, @now) { return none }
   before = @status(index)
-  verdict = try @machines[index].receive(reply, @now)
-  @event(index, :received(reply, verdict), before)
+  fate = try @machines[index].receive(reply, @now)
+  @event(index, :received(reply, fate), before)
 }
 
 fn Cluster.send(edit self, delivery: Job) {

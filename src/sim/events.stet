@@ -1,7 +1,7 @@
 // What a run reports. These carry the true time, which the nodes never see.
 import /src/interval { Interval }
 import /src/node { Answer, Step }
-import /src/round { Reply, Verdict }
+import /src/round { Reply, ReplyFate }
 import ./oscillator { RateError }
 
 pub type Status = down | up(Answer)
@@ -10,7 +10,7 @@ pub type Happening =
   | booted(RateError)
   | crashed
   | woke(Step)
-  | received(Reply, Verdict)
+  | received(Reply, ReplyFate)
   | ended  // The run is over. Each node gets one.
 
 // A node's status only changes kind at one of its events. In between, its interval just moves on

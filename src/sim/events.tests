@@ -16,8 +16,8 @@ pub fn is_ever_wrong(seen: [Event]) -> Bool {
   seen.any(event => misses(event.before, event.time) or misses(event.after, event.time))
 }
 
-pub fn count_replies(seen: [Event], verdict: Verdict) -> Int {
-  seen.count(event => event.what is :received(_, given) and given == verdict)
+pub fn count_replies(seen: [Event], fate: ReplyFate) -> Int {
+  seen.count(event => event.what is :received(_, given) and given == fate)
 }
 
 // Returns the seconds at which this happened to the first node.

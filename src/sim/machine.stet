@@ -6,7 +6,7 @@ import /src/disk { Disk, RoundId }
 import /src/drift { million }
 import /src/estimate { Estimate }
 import /src/node { Config, Node, Step }
-import /src/round { Attempt, Reply, Round, Verdict }
+import /src/round { Attempt, Reply, Round, ReplyFate }
 import ./events { Status }
 import ./faults { Faults }
 import ./oscillator { Oscillator, RateError }
@@ -31,8 +31,8 @@ pub type Machine {
   }
   // A reply that's on its way can never pass for an answer to a later poll, even after a restart.
   claim every method {
-    every reply: Reply, script: Faults, time: Int {
-      if (old self).is_genuine(reply, script, time) { @is_genuine(reply, script, time) }
+    every reply: Reply, faults: Faults, time: Int {
+      if (old self).is_genuine(reply, faults, time) { @is_genuine(reply, faults, time) }
     }
   }
 
@@ -42,20 +42,20 @@ pub spec fn longest_round(config: Config) -> Int {
 }
 
 // Says whether the server tells no lie during a round that begins at `start`. It may be down.
-pub spec fn is_honest_in_round(script: Faults, config: Config, server: Int, start: Int) -> Bool {
+pub spec fn is_honest_in_round(faults: Faults, config: Config, server: Int, start: Int) -> Bool {
   every time: Int {
-    if start <= time <= start + longest_round(config) { not script.is_lying(server, time) }
+    if start <= time <= start + longest_round(config) { not faults.is_lying(server, time) }
   }
 }
 
-pub spec fn honest_servers(script: Faults, config: Config, start: Int) -> Int {
-  range_list(0, config.servers).count(server => is_honest_in_round(script, config, server, start))
+pub spec fn honest_servers(faults: Faults, config: Config, start: Int) -> Int {
+  range_list(0, config.servers).count(server => is_honest_in_round(faults, config, server, start))
 }
 
 // Says whether most servers are honest throughout a round, whenever it begins. They needn't be the
 // same ones each time.
-pub spec fn has_honest_majority(script: Faults, config: Config) -> Bool {
-  every start: Int { 2 * honest_servers(script, config, start) > config.servers }
+pub spec fn has_honest_majority(faults: Faults, config: Config) -> Bool {
+  every start: Int { 2 * honest_servers(faults, config, start) > config.servers }
 }
 
 // Says whether the estimate had the true time, at an instant when the clock read its `as_of`.
@@ -67,14 +67,14 @@ pub spec fn was_right(known: Estimate, clock: Oscillator, now: Int) -> Bool {
 
 // Rule 6 of NOTES.md is proved by way of this. A machine that's sound never misses the true time,
 // and nothing that happens to it makes it unsound.
-pub spec fn Machine.is_sound(self, script: Faults, config: Config, now: Int) -> Bool {
+pub spec fn Machine.is_sound(self, faults: Faults, config: Config, now: Int) -> Bool {
   if not @clock.is_within(config.drift_limit) { return false }
   running = @running else return true
   running.config == config
     and @clock.booted_at <= now
     and (running.trusted is not some(trusted)
       or (was_right(trusted.early, @clock, now) and was_right(trusted.late, @clock, now)))
-    and (running.open_round is not some(current) or @is_round_sound(current, script, config, now))
+    and (running.open_round is not some(current) or @is_round_sound(current, faults, config, now))
 }
 
 // Says whether the round began at the last poll, knows when it asked again, and each honest
@@ -82,7 +82,7 @@ pub spec fn Machine.is_sound(self, script: Faults, config: Config, now: Int) -> 
 pub spec fn Machine.is_round_sound(
   self,
   current: Round,
-  script: Faults,
+  faults: Faults,
   config: Config,
   now: Int,
 ) -> Bool {
@@ -91,7 +91,7 @@ pub spec fn Machine.is_round_sound(
     and (current.resent is not some(resent)
       or (@polled_at <= @retried_at <= now and @clock.ticks_at(@retried_at) == resent))
     and every server, cast in current.votes {
-      if cast is some(known) and is_honest_in_round(script, config, server, @polled_at) {
+      if cast is some(known) and is_honest_in_round(faults, config, server, @polled_at) {
         was_right(known, @clock, now)
       }
     }
@@ -100,10 +100,10 @@ pub spec fn Machine.is_round_sound(
 pub spec fn Machine.open_round(self) -> Round? { @running?.open_round }
 
 // Says whether most servers are honest in the open round, and have voted in it.
-pub spec fn Machine.has_honest_quorum(self, script: Faults, config: Config) -> Bool {
+pub spec fn Machine.has_honest_quorum(self, faults: Faults, config: Config) -> Bool {
   current = @open_round() else return false
   voters = range_list(0, config.servers).count(server => {
-    current.has_voted(server) and is_honest_in_round(script, config, server, @polled_at)
+    current.has_voted(server) and is_honest_in_round(faults, config, server, @polled_at)
   })
 
   2 * voters > config.servers
@@ -126,12 +126,12 @@ pub spec fn Machine.asked_at(self, attempt: Attempt) -> Int {
 
 // Says whether a server could have sent this reply by now. It answers a request that the node has
 // made. If that's the open round's, the reading was taken since, and was either right or a lie.
-pub spec fn Machine.is_genuine(self, reply: Reply, script: Faults, now: Int) -> Bool {
+pub spec fn Machine.is_genuine(self, reply: Reply, faults: Faults, now: Int) -> Bool {
   if not @has_asked(reply.round, reply.attempt) { return false }
   current = @open_round() else return true
   current.id != reply.round or any read_at: Int {
     @asked_at(reply.attempt) <= read_at <= now
-      and (reply.reading.is_true_at(read_at) or script.is_lying(reply.server, read_at))
+      and (reply.reading.is_true_at(read_at) or faults.is_lying(reply.server, read_at))
   }
 }
 
@@ -143,8 +143,8 @@ pub fn Machine.new(error: RateError) -> Machine {
 
 pub fn Machine.boot(edit self, config: Config, now: Int) {
   claim @status(now) == :up(:unknown)
-  claim every script: Faults {
-    if (old self).is_sound(script, config, now) { @is_sound(script, config, now) }
+  claim every faults: Faults {
+    if (old self).is_sound(faults, config, now) { @is_sound(faults, config, now) }
   }
 
   @clock.booted_at = now
@@ -153,8 +153,8 @@ pub fn Machine.boot(edit self, config: Config, now: Int) {
 
 pub fn Machine.crash(edit self) {
   claim @running is none
-  claim every script: Faults, config: Config, now: Int {
-    if (old self).is_sound(script, config, now) { @is_sound(script, config, now) }
+  claim every faults: Faults, config: Config, now: Int {
+    if (old self).is_sound(faults, config, now) { @is_sound(faults, config, now) }
   }
 
   @running = none
@@ -166,32 +166,32 @@ pub fn Machine.wake(edit self, now: Int) -> Step? {
   }
 
   // If most servers were honest, the span that a round's close trusts has the true time.
-  claim every script: Faults, config: Config {
-    if (old self).is_sound(script, config, now) and has_honest_majority(script, config) {
-      @is_sound(script, config, now)
+  claim every faults: Faults, config: Config {
+    if (old self).is_sound(faults, config, now) and has_honest_majority(faults, config) {
+      @is_sound(faults, config, now)
     }
   } by {
-    honest_majority_carries(old self, script, config, now)  // So the offer is right.
+    honest_majority_carries(old self, faults, config, now)  // So the offer is right.
   }
 
   // The offer then shares the true time with the node's interval, so there's nothing to dispute.
-  claim every script: Faults, config: Config {
-    if (old self).is_sound(script, config, now) and has_honest_majority(script, config) {
+  claim every faults: Faults, config: Config {
+    if (old self).is_sound(faults, config, now) and has_honest_majority(faults, config) {
       result is not some(step) or not step.is_dispute()
     }
   } by {
-    honest_majority_carries(old self, script, config, now)
-    trust_keeps_the_truth(old self, script, config, now)
+    honest_majority_carries(old self, faults, config, now)
+    trust_keeps_the_truth(old self, faults, config, now)
   }
 
   // A node can't stay right by never agreeing. Votes from a majority that's honest always do it.
-  claim every script: Faults, config: Config {
-    if (old self).is_sound(script, config, now) and (old self).has_honest_quorum(script, config) {
+  claim every faults: Faults, config: Config {
+    if (old self).is_sound(faults, config, now) and (old self).has_honest_quorum(faults, config) {
       result is none | :closed(:agreed, _)
     }
   } by {
-    honest_quorum_carries(old self, script, config, now)
-    trust_keeps_the_truth(old self, script, config, now)  // So the offer isn't refused.
+    honest_quorum_carries(old self, faults, config, now)
+    trust_keeps_the_truth(old self, faults, config, now)  // So the offer isn't refused.
   }
 
   edit running = @running else return none
@@ -205,8 +205,8 @@ pub fn Machine.ask_again(edit self, now: Int) -> Step? {
 
   // No round asks again twice, in any of the node's lives.
   claim if result is :asked_again(id, _) { not (old self).has_asked(id, :second) }
-  claim every script: Faults, config: Config {
-    if (old self).is_sound(script, config, now) { @is_sound(script, config, now) }
+  claim every faults: Faults, config: Config {
+    if (old self).is_sound(faults, config, now) { @is_sound(faults, config, now) }
   }
 
   edit running = @running else return none
@@ -216,11 +216,11 @@ pub fn Machine.ask_again(edit self, now: Int) -> Step? {
 }
 
 // Returns none if the node is down.
-pub fn Machine.receive(edit self, reply: Reply, now: Int) -> Verdict? {
+pub fn Machine.receive(edit self, reply: Reply, now: Int) -> ReplyFate? {
   // An honest server's vote is right, however long its reply took and however often it's repeated.
-  claim every script: Faults, config: Config {
-    if (old self).is_sound(script, config, now) and (old self).is_genuine(reply, script, now) {
-      @is_sound(script, config, now)
+  claim every faults: Faults, config: Config {
+    if (old self).is_sound(faults, config, now) and (old self).is_genuine(reply, faults, now) {
+      @is_sound(faults, config, now)
     }
   } by {
     if (old self).open_round() is some(current) {
@@ -250,8 +250,8 @@ pub fn Machine.awaits(self, server: Int) -> Bool {
 }
 
 pub fn Machine.status(self, now: Int) -> Status {
-  claim every script: Faults, config: Config {
-    if @is_sound(script, config, now) and result is :up(:synced(span) | :holdover(span)) {
+  claim every faults: Faults, config: Config {
+    if @is_sound(faults, config, now) and result is :up(:synced(span) | :holdover(span)) {
       span.earliest <= now <= span.latest
     }
   } by {

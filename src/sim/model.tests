@@ -4,7 +4,7 @@
 import /src/disk { RoundId }
 import /src/interval { Interval }
 import /src/node { Config, Outcome }
-import /src/round { Reply, Verdict }
+import /src/round { Reply, ReplyFate }
 import ./events { Event, Status }
 
 const million = 1_000_000
@@ -80,7 +80,7 @@ fn Model.follow(edit self, event: Event) {
       expect replies == @votes.size
       expect outcome == @close_round(now)
     }
-    :received(reply, verdict) => expect verdict == @receive(reply, now)
+    :received(reply, fate) => expect fate == @receive(reply, now)
     :booted(_) | :crashed | :ended => {}
   }
 }
@@ -98,7 +98,7 @@ fn Model.is_past_wait(self, now: Int) -> Bool {
   @last_poll is some(polled) and now - polled >= @config.wait
 }
 
-fn Model.receive(edit self, reply: Reply, now: Int) -> Verdict {
+fn Model.receive(edit self, reply: Reply, now: Int) -> ReplyFate {
   polled = @last_poll else return :stale
   if @open_round != reply.round or now - polled >= @config.wait { return :stale }
   if @votes.has(reply.server) { return :repeated }

@@ -111,8 +111,8 @@ pub fn scripted_plan(edit rng: random.Rng) -> Plan {
 pub fn add_passing_lies(edit plan: Plan, liars: Int, edit rng: random.Rng) {
   if liars == 0 { return }
   reach = (2 * (plan.margin + plan.conditions.delay) + 2) * [1, 20][rng.below(2)]
-  for stretch in draw_windows(liars, plan.duration, edit rng) {
-    plan.faults.lies.push(Lie { window: stretch, offset: rng.between(-reach, reach) * 1us })
+  for drawn in draw_windows(liars, plan.duration, edit rng) {
+    plan.faults.lies.push(Lie { window: drawn, offset: rng.between(-reach, reach) * 1us })
   }
 }
 

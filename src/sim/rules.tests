@@ -44,13 +44,13 @@ pub fn check_rules(plan: Plan, seen: [Event]) {
         expect asked > 0 and event.after == event.before
         watch.early_voters[Int(id)] = watch.voters
       }
-      :received(reply, verdict) => {
+      :received(reply, fate) => {
         expect event.after == event.before
         if reply.attempt is :second {
           expect watch.early_voters.get(Int(reply.round))?.has(reply.server) == false
         }
 
-        if verdict is :counted {
+        if fate is :counted {
           expect watch.current == reply.round and not watch.voters.has(reply.server)
           watch.voters.add(reply.server)
         }

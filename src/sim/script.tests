@@ -5,8 +5,8 @@ import ./cluster { Plan }
 import ./events { Event }
 import ./faults { Faults, Window }
 
-// The true times from `start` to `end`, including both.
-data Stretch { start: Int, end: Int }
+// The true times from `first` to `last`, including both.
+data Instants { first: Int, last: Int }
 
 fn applies(window: Window, index: Int, time: Int) -> Bool {
   if window.end is some(end) and time * 1us >= end { return false }
@@ -17,22 +17,22 @@ fn any_applies(windows: [Window], index: Int, time: Int) -> Bool {
   windows.any(window => applies(window, index, time))
 }
 
-// Nothing changes between the windows' edges, so these times stand for the whole stretch.
-fn Stretch.samples(self, windows: [Window]) -> List<Int> {
+// Nothing changes between the windows' edges, so these times stand for all of them.
+fn Instants.samples(self, windows: [Window]) -> List<Int> {
   edges = windows.map(window => window.start) + windows.filter_map(window => window.end)
-  edges.map(edge => edge.micros()).filter(time => @start < time <= @end) + [@start]
+  edges.map(edge => edge.micros()).filter(time => @first < time <= @last) + [@first]
 }
 
-// Returns what the server adds to its readings at times in the stretch, with none for being down.
-fn offsets(script: Faults, server: Int, stretch: Stretch) -> List<Int?> {
+// Returns what the server adds to its readings at these instants, with none for being down.
+fn offsets(faults: Faults, server: Int, during: Instants) -> List<Int?> {
   var found = List<Int?>()
-  for time in stretch.samples(script.outages + script.lies.map(lie => lie.window)) {
+  for time in during.samples(faults.outages + faults.lies.map(lie => lie.window)) {
     var offset: Int? = 0
-    for lie in script.lies {
+    for lie in faults.lies {
       if applies(lie.window, server, time) { offset = lie.offset.micros() }
     }
 
-    found.push(if any_applies(script.outages, server, time) { none } else { offset })
+    found.push(if any_applies(faults.outages, server, time) { none } else { offset })
   }
 
   found
@@ -56,14 +56,14 @@ pub fn check_run(plan: Plan, seen: [Event]) {
 }
 
 // A node is down throughout its scripted crashes, and otherwise only for a random one.
-fn check_downtime(script: Faults, event: Event, until: Int) {
+fn check_downtime(faults: Faults, event: Event, until: Int) {
   if event.time == until { return }
-  stretch = Stretch { start: event.time, end: until - 1 }
-  for time in stretch.samples(script.crashes) {
-    if any_applies(script.crashes, event.node, time) {
+  during = Instants { first: event.time, last: until - 1 }
+  for time in during.samples(faults.crashes) {
+    if any_applies(faults.crashes, event.node, time) {
       expect event.after == :down
     } else {
-      expect event.after != :down or script.random_crashes is not none
+      expect event.after != :down or faults.random_crashes is not none
     }
   }
 }
@@ -74,7 +74,7 @@ fn check_rounds(plan: Plan, own: [Event]) {
   var asked_at = Map<(Int, Attempt), Int>(), last_poll = 0, may_be_wrong = false
   for event in own {
     expect may_be_wrong or not event.before.is_wrong_at(event.time)
-    this_round = Stretch { start: last_poll, end: event.time }
+    this_round = Instants { first: last_poll, last: event.time }
 
     // It takes a wrong node or a wrong offer to make a dispute.
     if event.is_dispute() {
@@ -88,8 +88,8 @@ fn check_rounds(plan: Plan, own: [Event]) {
       }
       :woke(:asked_again(id, _)) => asked_at[(Int(id), :second)] = event.time
       :received(reply, _) => {
-        start = asked_at.get((Int(reply.round), reply.attempt)) else panic("nobody asked for this")
-        check_reply(plan, event.node, reply, Stretch { start, end: event.time })
+        first = asked_at.get((Int(reply.round), reply.attempt)) else panic("nobody asked for this")
+        check_reply(plan, event.node, reply, Instants { first, last: event.time })
       }
       // A node is only wrong after a round with too many liars, and the next good round mends it,
       // unless the node has patience and keeps a part of its interval.
@@ -108,32 +108,33 @@ fn check_rounds(plan: Plan, own: [Event]) {
   }
 }
 
-fn is_good_round(plan: Plan, stretch: Stretch) -> Bool {
-  plan.drift <= plan.config.drift_limit and are_most(plan, stretch, told => (told else 0) == 0)
+fn is_good_round(plan: Plan, during: Instants) -> Bool {
+  plan.drift <= plan.config.drift_limit and are_most(plan, during, told => (told else 0) == 0)
 }
 
 // A reply crossed no cut, and holds what the script had its server say at some time in the trip.
-fn check_reply(plan: Plan, node: Int, reply: Reply, trip: Stretch) {
-  expect not [trip.start, trip.end].any(time => any_applies(plan.faults.cuts, node, time))
+fn check_reply(plan: Plan, node: Int, reply: Reply, trip: Instants) {
+  expect not [trip.first, trip.last].any(time => any_applies(plan.faults.cuts, node, time))
   margin = reply.reading.margin
   expect plan.margin / 2 <= margin <= plan.margin
   expect offsets(plan.faults, reply.server, trip).any(told => {
-    told is some(offset) and trip.start - margin <= reply.reading.time - offset <= trip.end + margin
+    told is some(offset)
+      and trip.first - margin <= reply.reading.time - offset <= trip.last + margin
   })
 }
 
-// Says whether most servers' offsets pass the test throughout the stretch.
-fn are_most(plan: Plan, stretch: Stretch, passes: fn(Int?) -> Bool) -> Bool {
-  servers = List.filled_by(plan.config.servers, server => offsets(plan.faults, server, stretch))
+// Says whether most servers' offsets pass the test at all of these instants.
+fn are_most(plan: Plan, during: Instants, passes: fn(Int?) -> Bool) -> Bool {
+  servers = List.filled_by(plan.config.servers, server => offsets(plan.faults, server, during))
   2 * servers.count(told => told.all(passes)) > servers.size
 }
 
 // Says whether every request and reply of this round had to arrive in time, on the fastest clock.
-fn loses_nothing(plan: Plan, node: Int, stretch: Stretch) -> Bool {
+fn loses_nothing(plan: Plan, node: Int, during: Instants) -> Bool {
   cuts = plan.faults.cuts
   longest_trip = (2 * plan.conditions.delay * (1_000_000 + plan.drift)).ceil_div(1_000_000)
   plan.conditions.loss == 0.0
     and plan.conditions.late == 0.0
     and longest_trip < plan.config.wait
-    and not stretch.samples(cuts).any(time => any_applies(cuts, node, time))
+    and not during.samples(cuts).any(time => any_applies(cuts, node, time))
 }

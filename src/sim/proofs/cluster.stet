@@ -2,12 +2,12 @@
 part of cluster
 
 // A message in flight comes from a request that its node really made.
-spec fn Job.is_genuine(self, machines: [Machine], script: Faults, now: Int) -> Bool {
+spec fn Job.is_genuine(self, machines: [Machine], faults: Faults, now: Int) -> Bool {
   match self {
     :deliver_request(index, _, id, attempt) =>
       0 <= index < machines.size and machines[index].has_asked(id, attempt)
     :deliver_reply(index, reply) =>
-      0 <= index < machines.size and machines[index].is_genuine(reply, script, now)
+      0 <= index < machines.size and machines[index].is_genuine(reply, faults, now)
     :boot(_) | :crash(_) | :crash_at_random(_) | :end_crash(_) | :wake(_) | :ask_again(_) => true
   }
 }
